@@ -1,0 +1,19 @@
+# Notes
+
+## Open questions
+
+SPEC.md leaves these open. Each has the answer that the program gives today.
+
+- **Do hang-ups count against a roster?** Yes. The share is calls answered on time out of all callers, so even a quick hang-up is a miss, and so is a caller who is still waiting at closing time. A contract that leaves quick hang-ups out would show a slightly higher share.
+- **Is the target for each day, or for the long run?** The long run, over all skills together. A roster that is above the target can still miss it on one day, or for one skill.
+- **Is the forecast taken as right?** Yes. Days differ only by chance, so a quote has no allowance for a forecast that is too low.
+- **Who may call?** Anyone who can reach the port. Nothing is saved, and a connection sees only its own calls.
+
+## Rules that must always hold
+
+1. The rosters in my comparison face exactly the same callers, day for day.
+2. Every caller is counted once: as answered, hung up or still waiting.
+3. An agent takes only calls that they have the skill for, one at a time, and only during their shift.
+4. Every result says how many days were simulated for it.
+5. A roster is called above or below my target only when that is clear. It then stops, and the close ones keep running.
+6. Each of my comparisons ends exactly once, and other calls never change its numbers.
