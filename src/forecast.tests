@@ -1,0 +1,72 @@
+fn demand(skill: Name, take calls: List<ExpectedCalls>) -> Demand {
+  Demand { skill, calls, handle_seconds: 240.0, patience_seconds: 60.0 }
+}
+
+fn two_skills() -> Forecast {
+  Forecast {
+    interval_minutes: 30,
+    demand: [demand("billing", [20.0, 0.0, 0.5]), demand("tech", [0.0, 5.0, 10.0])],
+  }
+}
+
+fn mean(values: [Int]) -> F64 { F64(values.sum()) / F64(values.size) }
+
+fn variance(values: [Int]) -> F64 { mean(values.map(n => n * n)) - mean(values).powi(2) }
+
+fn is_near(value: F64, expected: F64, tolerance: F64) -> Bool {
+  (value - expected).abs() <= tolerance * expected
+}
+
+test "callers arrive in order, while the lines are open" (seed: Int, day: u16) {
+  arrivals = two_skills().callers(seed, day).map(caller => caller.arrival)
+  expect arrivals.is_sorted()
+  expect arrivals.all(arrival => 0 <= arrival < 90 * 60_000)
+}
+
+test "the seed and the day decide who calls" {
+  forecast = two_skills()
+  expect forecast.callers(1, 5) == forecast.callers(1, 5)
+  expect forecast.callers(1, 5) != forecast.callers(1, 6)
+  expect forecast.callers(1, 5) != forecast.callers(2, 5)
+  expect forecast.callers(1, 5) != forecast.callers(2, 4)
+}
+
+test "each interval gets a Poisson number of calls, with the forecast as its mean" {
+  forecast = two_skills()
+  days = List.filled_by(4000, day => forecast.callers(1, day))
+  for skill, line in forecast.demand {
+    for interval, expected in line.calls {
+      counts = days.map(callers => {
+        callers.count(caller => caller.skill == skill and caller.arrival / 1_800_000 == interval)
+      })
+
+      expect is_near(mean(counts), expected, 0.07)
+      expect is_near(variance(counts), expected, 0.1)
+    }
+  }
+}
+
+test "handle times and patience have the forecast's means" {
+  callers = Forecast { interval_minutes: 60, demand: [demand("tech", [40_000.0])] }.callers(1, 0)
+  expect is_near(mean(callers.map(caller => caller.handle_time)), 240_000.0, 0.02)
+  expect is_near(mean(callers.map(caller => caller.patience)), 60_000.0, 0.02)
+}
+
+test "a forecast that makes no sense is refused as it's read" {
+  (lines, reason) = each(
+    ([("a", "1"), ("a", "1")], "twice"),
+    ([("a", "1"), ("b", "1,1")], "same number"),
+    ([("a", "1,1,1"), ("b", "1,1,1")], "24 hours"),
+    ([("a", ""), ("b", "")], "more than 0"),
+    ([("a", "0"), ("b", "0")], "more than 0"),
+    ([("a", "250000"), ("b", "1")], "at most 250000"),
+    ([("a", "5"), ("b", "-1")], "demand[1].calls[0]"),
+  )
+  demand_json = lines.map(((skill, calls)) => {
+    `{"skill":"` + skill + `","calls":[` + calls + `],"handle_seconds":1,"patience_seconds":1}`
+  })
+
+  text = `{"interval_minutes":720,"demand":[` + demand_json.join(",") + "]}"
+  error = json.find_read_error<Forecast>(text) else panic("it was accepted")
+  expect error.public_message().contains(reason)
+}
