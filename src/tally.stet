@@ -1,0 +1,50 @@
+// Counts what became of callers.
+import json { Json }
+import ./forecast { Milliseconds }
+import ./routing { Outcome }
+
+pub type Tally {
+  pub readonly offered: Size = 0,
+  pub readonly answered: Size = 0,
+  pub readonly on_time: Size = 0,
+  pub readonly hung_up: Size = 0,
+  pub readonly still_waiting: Size = 0,
+}
+  claim @offered == @answered + @hung_up + @still_waiting
+  claim @on_time <= @answered
+
+pub Tally is Json
+
+pub fn Tally.new() -> Tally { Tally {} }
+
+// A call is on time if it was answered after a wait of at most `max_wait`.
+pub fn Tally.of(outcomes: [Outcome], max_wait: Milliseconds) -> Tally {
+  claim result.offered == outcomes.size
+  claim result.answered == outcomes.count(outcome => outcome is :answered(_, _))
+  claim result.on_time
+    == outcomes.count(outcome => outcome is :answered(_, wait) and wait <= max_wait)
+  claim result.hung_up == outcomes.count(outcome => outcome is :hung_up)
+  claim result.still_waiting == outcomes.count(outcome => outcome is :still_waiting)
+
+  var on_time = 0, late = 0, hung_up = 0, still_waiting = 0
+  for outcome in outcomes {
+    match outcome {
+      :answered(_, wait) if wait <= max_wait => on_time += 1
+      :answered(_, _) => late += 1
+      :hung_up => hung_up += 1
+      :still_waiting => still_waiting += 1
+    }
+  }
+
+  Tally { offered: outcomes.size, answered: on_time + late, on_time, hung_up, still_waiting }
+}
+
+pub fn Tally.plus(self, other: Tally) -> Tally {
+  Tally {
+    offered: @offered + other.offered,
+    answered: @answered + other.answered,
+    on_time: @on_time + other.on_time,
+    hung_up: @hung_up + other.hung_up,
+    still_waiting: @still_waiting + other.still_waiting,
+  }
+}
