@@ -1,0 +1,63 @@
+import random
+import ./routing { Outcome }
+
+fn day(on_time: Size, offered: Size) -> Tally {
+  Tally.of(
+    List.filled_by(offered, i => if i < on_time { Outcome.answered(0, 0) } else { :hung_up }),
+    0,
+  )
+}
+
+// Adds days until there's a verdict, or for 1,000 days. Returns the verdict and the days it took.
+fn judge(target: Target, next_day: fn(Int) -> Tally) -> (Verdict, Int) {
+  var evidence = Evidence.new()
+  while evidence.days < 1000 and evidence.verdict(target) is :too_close {
+    evidence = evidence.with_day(next_day(evidence.days))
+  }
+
+  (evidence.verdict(target), evidence.days)
+}
+
+test "days with no callers give no share and no verdict" {
+  expect Evidence.new().with_day(day(0, 0)).estimate() is none
+  expect judge(0.8, _ => day(0, 0)) == (:too_close, 1000)
+}
+
+// The misses' squares add up to 100 * 10^2, and 100 days need 3.7255 standard errors. So the
+// margins are 3.7255 * sqrt(10000 + 2 * 80^2) / 10000 and 3.7255 * sqrt(10000 + 2 * 20^2) / 10000.
+test "a range matches one that was worked out by hand" {
+  var evidence = Evidence.new()
+  for _ in 0..50 {
+    evidence = evidence.with_day(day(70, 100)).with_day(day(90, 100))
+  }
+
+  expect evidence.estimate() == Estimate { share: 0.8, low: 0.7437, high: 0.8388 }
+}
+
+test "the closer a roster is to the target, the longer it takes to judge" {
+  (far, far_days) = judge(0.8, _ => day(95, 100))
+  (near, near_days) = judge(0.8, _ => day(82, 100))
+  expect far is :above and near is :above
+  expect far_days < 50 and near_days > 4 * far_days
+  expect judge(0.8, _ => day(78, 100)).0 is :below
+  expect judge(0.8, _ => day(80, 100)) == (:too_close, 1000)
+}
+
+test "a handful of lucky callers isn't enough" {
+  expect judge(0.8, n => if n % 200 == 0 { day(1, 1) } else { day(0, 0) }).0 is :too_close
+}
+
+test "a run of perfect days doesn't hide a rare bad one" {
+  expect judge(0.99, n => day(if n % 80 == 79 { 0 } else { 20 }, 20)).0 is :too_close
+}
+
+test "a roster exactly on target gets a verdict in at most 1 run of 100" {
+  // Each list averages 80%. The second is as lopsided as days can be.
+  days = each([6, 7, 8, 9, 10], [0, 10, 10, 10, 10]).map(on_time => day(on_time, 10))
+  var rng = random.new(1), verdicts = 0
+  for _ in 0..400 {
+    if judge(0.8, _ => days[rng.below(days.size)]).0 is not :too_close { verdicts += 1 }
+  }
+
+  expect verdicts <= 4
+}
