@@ -1,0 +1,53 @@
+import ./forecast { Demand }
+import ./samples { help_desk }
+
+test "each team becomes a crew, with its own skills and shifts" {
+  var comparison = help_desk([3])
+  tech = comparison.forecast.demand[0]
+  comparison.forecast = Forecast {
+    interval_minutes: 30,
+    demand: [Demand { ..tech, skill: "sales" }, tech],
+  }
+
+  comparison.teams.push(Team { name: "both", skills: ["tech", "sales"] })
+  comparison.rosters[0].shifts.push(Shift {
+    team: "both",
+    agents: 2,
+    start_minute: 10,
+    end_minute: 20,
+  })
+
+  plan = Plan(comparison)
+  expect plan.max_wait == 20_000
+  expect plan.rosters[0].crews == [
+    Crew { skills: [1], shifts: [routing.Shift { agents: 3, start: 0, end: 3_600_000 }] },
+    Crew { skills: [0, 1], shifts: [routing.Shift { agents: 2, start: 600_000, end: 1_200_000 }] },
+  ]
+}
+
+fn refusal(spoil: fn(edit Comparison)) -> Text {
+  var comparison = help_desk([3, 20_000])
+  spoil(edit comparison)
+  _ = Plan(comparison) catch mistake { return mistake.message }
+  "accepted"
+}
+
+test "a repeated or unknown name is refused" {
+  expect refusal(_ => {}) == "accepted"
+  expect refusal(c => c.teams.push(c.teams[0])) == "team desk is listed twice"
+  expect refusal(c => c.rosters[1].name = "with-3") == "roster with-3 is listed twice"
+  expect refusal(c => c.teams[0].skills.push("tech")) == "team desk: skill tech is listed twice"
+  expect refusal(c => c.teams[0].skills.push("Tech"))
+    == "team desk: skill Tech isn't in the forecast"
+  expect refusal(c => c.rosters[0].shifts[0].team = "dusk")
+    == "roster with-3: there is no team dusk"
+}
+
+test "a roster has to fit the day and the limit on agents" {
+  expect refusal(c => c.rosters[0].shifts[0].start_minute = 60)
+    == "roster with-3: a shift has to end after it starts"
+  expect refusal(c => c.rosters[0].shifts[0].end_minute = 61)
+    == "roster with-3: a shift ends after the lines close, at minute 60"
+  expect refusal(c => c.rosters[1].shifts.push(c.rosters[0].shifts[0]))
+    == "roster with-20000: it has more than 20000 agents"
+}

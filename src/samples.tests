@@ -1,0 +1,23 @@
+// Comparisons for the other tests to start from.
+import ./forecast { Demand, Forecast }
+import ./plan { Comparison, Goal, Roster, Shift, Team }
+
+// An hour with 30 calls of four minutes, and a roster for each of these numbers of agents.
+pub fn help_desk(agent_counts: [Int]) -> Comparison {
+  demand = Demand {
+    skill: "tech",
+    calls: [10.0, 20.0],
+    handle_seconds: 240.0,
+    patience_seconds: 120.0,
+  }
+
+  Comparison {
+    forecast: Forecast { interval_minutes: 30, demand: [demand] },
+    teams: [Team { name: "desk", skills: ["tech"] }],
+    rosters: agent_counts.map(agents => Roster {
+      name: "with-{agents}",
+      shifts: [Shift { team: "desk", agents, start_minute: 0, end_minute: 60 }],
+    }),
+    target: Goal { share: 0.8, within_seconds: 20 },
+  }
+}
