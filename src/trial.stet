@@ -1,0 +1,110 @@
+// Runs a comparison day by day, and spends each day only on the rosters that are still too close.
+import json { Json }
+import ./evidence { Estimate, Evidence, Verdict }
+import ./forecast { Caller, minutes }
+import ./plan { Plan, Staffing }
+import ./routing
+import ./tally { Tally }
+
+pub data Standing is Json {
+  name: Text,
+  verdict: Verdict,
+  days: Size,
+  on_time: Estimate?,
+  calls: Tally,
+}
+
+// `evidence` has an item for each of the plan's rosters.
+pub type Trial { plan: Frozen<Plan>, pub readonly days: Size = 0, evidence: List<Evidence> }
+  claim @evidence.size == @plan.rosters.size
+  claim @days <= @plan.max_days
+  // No roster misses a day unless it has its verdict.
+  claim every each in @evidence {
+    each.days == @days or (each.days < @days and each.verdict(@plan.target) is not :too_close)
+  }
+
+pub fn Trial.new(take plan: Plan) -> Trial {
+  evidence = List.filled(plan.rosters.size, Evidence.new())
+  Trial { plan: Frozen.of(plan), evidence }
+}
+
+pub fn Trial.is_settled(self) -> Bool { @close_count() == 0 }
+
+pub fn Trial.is_over(self) -> Bool { @is_settled() or @days == @plan.max_days }
+
+fn Trial.close_count(self) -> Int {
+  @evidence.count(each => each.verdict(@plan.target) is :too_close)
+}
+
+// Returns the trial after more days. It stops when a roster gets its verdict, the days run out or
+// about `effort` has been spent, which counts the callers and agents that were simulated. The
+// effort decides only when there's a pause, and never changes a result.
+pub fn Trial.advanced(take self, effort: Int) -> Trial {
+  close_count = @close_count()
+  var spent = 0
+  while spent < effort and @close_count() == close_count and not @is_over() { spent += @run_day() }
+  self
+}
+
+// Returns the effort that the day took.
+fn Trial.run_day(edit self) -> Int {
+  require @days < @plan.max_days
+
+  claim @days == old @days + 1
+  claim identical(@plan, old @plan)
+
+  // Every close roster faces this day's callers, and the others stay as they were.
+  claim every i, before in old @evidence {
+    @evidence[i]
+      == if before.verdict(@plan.target) is :too_close {
+        before.with_day(
+          play(@plan, @plan.rosters[i], @plan.forecast.callers(@plan.seed, before.days))
+        )
+      } else {
+        before
+      }
+  }
+
+  callers = @plan.forecast.callers(@plan.seed, @days)
+  var effort = callers.size + @plan.forecast.demand.size * @plan.forecast.intervals()
+  for i, roster in @plan.rosters {
+    if @evidence[i].verdict(@plan.target) is not :too_close { continue }
+    @evidence[i] = @evidence[i].with_day(play(@plan, roster, callers))
+    effort += callers.size + setup_effort(roster)
+  }
+
+  @days += 1
+  effort
+}
+
+fn play(plan: Plan, roster: Staffing, callers: [Caller]) -> Tally {
+  claim result.offered == callers.size
+
+  Tally.of(
+    routing.serve(roster.crews, callers, minutes(plan.forecast.open_minutes())),
+    plan.max_wait,
+  )
+}
+
+fn setup_effort(roster: Staffing) -> Int {
+  roster.crews.sum(crew => 1 + crew.shifts.sum(shift => 1 + shift.agents))
+}
+
+pub fn Trial.standings(self) -> List<Standing> {
+  claim result.size == @plan.rosters.size
+  claim every i, standing in result {
+    standing.name == @plan.rosters[i].name
+      and standing.days == @evidence[i].days
+      and standing.calls == @evidence[i].total
+      and standing.on_time == @evidence[i].estimate()
+      and standing.verdict == @evidence[i].verdict(@plan.target)
+  }
+
+  List.filled_by(@evidence.size, i => Standing {
+    name: @plan.rosters[i].name,
+    verdict: @evidence[i].verdict(@plan.target),
+    days: @evidence[i].days,
+    on_time: @evidence[i].estimate(),
+    calls: @evidence[i].total,
+  })
+}

@@ -1,0 +1,65 @@
+import ./forecast { Demand, Forecast }
+import ./plan { Comparison, Goal }
+import ./samples { help_desk }
+
+fn finished(comparison: Comparison, effort: Int = 10_000) -> Trial {
+  var trial = Trial(Plan(comparison))
+  while not trial.is_over() { trial = trial.advanced(effort) }
+  trial
+}
+
+test "clear rosters stop early, and the close one runs to the limit" {
+  comparison = Comparison {
+    ..help_desk([1, 4, 9]),
+    target: Goal { share: 0.87, within_seconds: 20 },
+    max_days: 300,
+  }
+
+  trial = finished(comparison)
+  [few, close, many] = trial.standings() else panic("there are three rosters")
+  expect few.verdict is :below and few.days < 30
+  expect many.verdict is :above and many.days < 60
+  expect close.verdict is :too_close and close.days == 300
+  expect trial.days == 300 and not trial.is_settled()
+}
+
+test "a trial ends on the day of its last verdict" {
+  trial = finished(help_desk([0, 9]))
+  expect trial.is_settled()
+  expect trial.days == trial.standings()[1].days
+  expect trial.standings()[0].calls.answered == 0
+}
+
+test "a roster's result doesn't depend on its rivals or on the pauses" (seed: Int) {
+  together = finished(Comparison { ..help_desk([1, 3, 9]), seed, max_days: 40 }).standings()
+  alone = finished(Comparison { ..help_desk([3]), seed, max_days: 40 }, effort: 1).standings()
+  expect together[1] == alone[0]
+}
+
+test "each roster has met all the callers of its days" {
+  comparison = help_desk([1, 3, 9])
+  for standing in finished(comparison).standings() {
+    daily = List.filled_by(standing.days, day => comparison.forecast.callers(1, day).size)
+    expect standing.calls.offered == daily.sum()
+  }
+}
+
+// When patience and handle time have the same mean, everyone leaves at the same rate whether or not
+// they're served. So the number of callers present is Poisson, here with a mean of 10. Then 11
+// agents answer P(N <= 10) = 58.30% at once, and E[max(N - 11, 0)] / 10 = 8.34% hang up.
+test "a steady day agrees with queueing theory" {
+  var comparison = help_desk([11])
+  comparison.rosters[0].shifts[0].end_minute = 1440
+  comparison.target = Goal { share: 0.583, within_seconds: 0 }
+  comparison.max_days = 30
+  comparison.forecast = Forecast {
+    interval_minutes: 1440,
+    demand: [
+      Demand { skill: "tech", calls: [14_400.0], handle_seconds: 60.0, patience_seconds: 60.0 },
+    ],
+  }
+
+  calls = finished(comparison).standings()[0].calls
+  expect (F64(calls.on_time) / F64(calls.offered) - 0.5830).abs() < 0.007
+  expect (F64(calls.hung_up) / F64(calls.offered) - 0.0834).abs() < 0.002
+}
