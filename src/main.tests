@@ -1,6 +1,11 @@
 // These tests run the real main on a simulated network and clock, so a wait takes no time and a
 // race can be repeated.
+import format
+import json
 import server/scenarios { checkpoint, send_sigterm, wait, write_bytes }
+import ./plan { Comparison }
+import ./protocol { Reply, Report, Request, Submission }
+import ./samples { help_desk }
 
 fn with_server(scenario: fn()) {
   scenarios.run(main, settings: ["--listen", "127.0.0.1:8090"], scenario)
@@ -17,10 +22,61 @@ fn receive(connection: Str) -> List<Text> { send(connection, []) }
 const ping = `{"type":"ping","id":"p"}`
 const pong = `{"type":"pong","id":"p"}`
 
+fn compare(id: Str, take comparison: Comparison) -> Text {
+  json.encode(Request.compare(Submission { id, comparison: format.Flat(comparison) }))
+}
+
+fn reports(id: Str, lines: [Text]) -> List<Report> {
+  lines.filter_map(line => {
+    if json.decode<Reply>(line) is :result(report) and report.id == id { report } else { none }
+  })
+}
+
+test "a comparison streams its results until every roster is clear" with scenarios {
+  with_server(() => {
+    stream = reports("q", send("a", [compare("q", help_desk([1, 9]))]))
+    expect stream.map(report => report.status) == [:running, :running, :settled]
+    expect stream.map(report => report.rosters.map(roster => roster.verdict))
+      == [[:too_close, :too_close], [:below, :too_close], [:below, :above]]
+    expect 0 == stream[0].days < stream[1].days < stream[2].days
+    expect stream[1].rosters[0] == stream[2].rosters[0]
+  })
+}
+
+test "a result has the days and the counts on the wire" with scenarios {
+  with_server(() => {
+    expect send("a", [compare("q", Comparison { ..help_desk([3]), max_days: 5 })]) == [
+      `{"type":"result","id":"q","status":"running","days":0,"rosters":[`
+        + `{"name":"with-3","verdict":"too_close","days":0,`
+        + `"calls":{"offered":0,"answered":0,"on_time":0,"hung_up":0,"still_waiting":0}}]}`,
+      `{"type":"result","id":"q","status":"out_of_days","days":5,"rosters":[`
+        + `{"name":"with-3","verdict":"too_close","days":5,`
+        + `"on_time":{"share":0.8239,"low":0.0000,"high":1.0000},`
+        + `"calls":{"offered":142,"answered":126,"on_time":117,"hung_up":15,"still_waiting":1}}]}`,
+    ]
+  })
+}
+
+test "a mistake in a comparison is explained" with scenarios {
+  (right, wrong, reason) = each(
+    (`"agents":3`, `"agents":-1`, "rosters[0].shifts[0].agents"),
+    (`"share":0.8000`, `"share":80`, "target.share"),
+    (`"max_days":2000`, `"max_days":0`, "max_days"),
+    (`"max_days"`, `"maxdays"`, "maxdays"),
+    (`"team":"desk"`, `"team":"dusk"`, "there is no team dusk"),
+  )
+  with_server(() => {
+    [line] = send("a", [compare("q", help_desk([3])).replace(right, wrong)]) else panic("one reply")
+    expect line.starts_with(`{"type":"error","id":"q","code":"invalid",`)
+    expect line.contains(reason)
+  })
+}
+
 test "a bad request is refused by its id, and the connection carries on" with scenarios {
   with_server(() => {
     expect send("a", [`{"type":"ping","id":"x","loud":true}`, ping]) == [
-      `{"type":"error","id":"x","code":"invalid","message":"\"loud\": isn't allowed here"}`,
+      `{"type":"error","id":"x","code":"invalid",`
+        + `"message":"\"loud\": line 1: the name at column 25 isn't allowed here"}`,
       pong,
     ]
   })

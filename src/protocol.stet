@@ -1,41 +1,49 @@
 // The messages on the wire. Each is one line of JSON, and a reply has the id of its request.
+import format
 import json { Json }
+import ./plan { Comparison }
+import ./trial { Standing, Trial }
 
 pub const max_line_size = 1 << 20
 const max_id_size = 128
 
-pub data Request { id: Text, command: Command }
-pub type Command = ping
+pub type Request = compare(Submission) | ping(Reference)
+pub Request is Json { tag = :member("type") }
 
-pub type Reply = pong(Receipt) | error(Problem)
+pub data Submission { id: Text, comparison: format.Flat<Comparison> }
+pub data Reference { id: Text }
+
+pub type Reply = result(Report) | pong(Reference) | error(Problem)
 pub Reply is Json { tag = :member("type") }
 
-pub data Receipt { id: Text }
+pub data Report { id: Text, status: Status, days: Size, rosters: List<Standing> }
+
+// Any status but `running` marks a comparison's last reply.
+pub type Status = running | settled | out_of_days
 
 // A problem with no id is about the whole connection, which then closes.
 pub data Problem { id: Text? = none, code: Code, message: Text }
 pub type Code = bad_line | invalid | full | idle | shutdown
 
+pub fn Report.of(id: Str, trial: Trial) -> Report {
+  claim result.days == trial.days and result.rosters == trial.standings()
+  claim (result.status is :running) == not trial.is_over()
+
+  Report { id, status: status_of(trial), days: trial.days, rosters: trial.standings() }
+}
+
+fn status_of(trial: Trial) -> Status {
+  if trial.is_settled() { :settled } else if trial.is_over() { :out_of_days } else { :running }
+}
+
 pub fn Reply.line(self) -> Text { "{json.encode(self)}\n" }
 
 pub fn parse_request(line: [u8]) -> Request fails Problem {
-  message = json.parse(line) catch e { fail bad_line(e) }
-  id = message.at("id").text(1, max_id_size) catch e { fail bad_line(e) }
-  command = parse_command(message) catch e {
-    fail Problem { id, code: :invalid, message: e.public_message() }
+  id = json.parse(line).at("id").text(1, max_id_size) catch e {
+    fail Problem { code: :bad_line, message: e.public_message() }
   }
 
-  Request { id, command }
-}
-
-fn bad_line(error: json.Error) -> Problem {
-  Problem { code: :bad_line, message: error.public_message() }
-}
-
-fn parse_command(message: json.Doc) -> Command {
-  message.deny_unknown_names(["type", "id"])
-  match message.at("type").text() {
-    "ping" => :ping
-    else => fail message.at("type").error("must be ping")
+  json.decode_strict<Request>(line) catch e {
+    fail Problem { id, code: :invalid, message: e.public_message() }
   }
 }

@@ -1,7 +1,13 @@
 // Handles one connection: it reads each request and sends the replies.
+import cores
 import net
 import server/listener
-import ./protocol { Problem, Receipt, Reply, max_line_size }
+import ./plan { Plan }
+import ./protocol { Problem, Reply, Report, Submission, max_line_size }
+import ./trial { Trial }
+
+// This takes about a tenth of a second.
+const effort_per_report = 2_000_000
 
 pub const options: listener.Options = listener.Options {
   shutdown_timeout: 4s,
@@ -20,9 +26,28 @@ pub fn handle_connection(edit connection: listener.Connection) {
       continue
     }
 
-    match request.command {
-      :ping => connection.send(Reply.pong(Receipt { id: request.id }).line())
+    match request {
+      :compare(submission) => compare(edit connection, submission)
+      :ping(reference) => connection.send(Reply.pong(reference).line())
     }
+  }
+}
+
+fn compare(edit connection: listener.Connection, submission: Submission) {
+  Submission { id, comparison } = submission
+  plan = Plan(comparison.value) catch mistake {
+    return connection.send(
+      Reply.error(Problem { id, code: :invalid, message: mistake.message }).line()
+    )
+  }
+
+  var trial = Trial(plan)
+  loop {
+    connection.send(Reply.result(Report.of(id, trial)).line())
+    if trial.is_over() { return }
+
+    connection.flush()
+    trial = cores.compute(() => trial.advanced(effort_per_report)) else return
   }
 }
 
