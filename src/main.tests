@@ -2,6 +2,7 @@
 // race can be repeated.
 import format
 import json
+import tasks
 import server/scenarios { checkpoint, send_sigterm, wait, write_bytes }
 import ./plan { Comparison }
 import ./protocol { Reply, Report, Request, Submission }
@@ -54,6 +55,37 @@ test "a result has the days and the counts on the wire" with scenarios {
         + `"on_time":{"share":0.8239,"low":0.0000,"high":1.0000},`
         + `"calls":{"offered":142,"answered":126,"on_time":117,"hung_up":15,"still_waiting":1}}]}`,
     ]
+  })
+}
+
+// Returns a comparison's last report, after checking that it ended once, and at its end.
+fn outcome(id: Str, lines: [Text]) -> Report {
+  stream = reports(id, lines)
+  expect stream.find_where(report => report.status is not :running) == stream.size - 1
+  expect stream.map(report => report.days).is_sorted()
+  stream[stream.size - 1]
+}
+
+test "clients that run several comparisons at once get what each gives alone" with scenarios {
+  // Both clients use the same ids, for different comparisons.
+  requests = List.filled_by(2, client => {
+    List.filled_by(3, n => compare("{n}", Comparison {
+      ..help_desk([n, 3]),
+      seed: client,
+      max_days: 20,
+    }))
+  })
+
+  with_server(() => {
+    replies = simulate(
+      only: [],
+      () => tasks.map_index(2, client => send("client-{client}", requests[client])),
+    )
+    for client, lines in requests {
+      for n, line in lines {
+        expect outcome("{n}", replies[client]) == outcome("{n}", send("alone", [line]))
+      }
+    }
   })
 }
 

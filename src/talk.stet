@@ -1,55 +1,73 @@
-// Handles one connection: it reads each request and sends the replies.
-import cores
+// Handles one connection. Only this task writes to the socket, so replies never run into each
+// other.
 import net
+import shared_state
+import tasks
 import server/listener
+import ./calls { Calls }
 import ./plan { Plan }
-import ./protocol { Problem, Reply, Report, Submission, max_line_size }
+import ./protocol { Problem, Reply, Submission, max_line_size }
 import ./trial { Trial }
+import ./workers { OpenCalls }
 
-// This takes about a tenth of a second.
-const effort_per_report = 2_000_000
+const max_silence = 60s
 
 pub const options: listener.Options = listener.Options {
+  read_timeout: max_silence,
   shutdown_timeout: 4s,
   files_per_connection: 0,
 }
 
 pub fn handle_connection(edit connection: listener.Connection) {
+  changed = tasks.Notify.new()
+  with OpenCalls = shared_state.new(Calls()) {
+    tasks.cancel_when(() => serve_requests(edit connection, changed), () => workers.run(changed))
+  }
+}
+
+fn serve_requests(edit connection: listener.Connection, changed: tasks.Notify) {
   loop {
-    connection.mark_idle()
-    line = connection.read_line(max_line_size)
-    request = protocol.parse_request(line) catch problem {
+    send_reports(edit connection)
+
+    // A client that is waiting for results has no reason to speak.
+    connection.idle_timeout = if has_open_calls() { forever } else { max_silence }
+    line = connection.read_line_or(max_line_size, changed, has_unsent_reports) else continue
+    answer(edit connection, line, changed) catch Problem(problem) {
       connection.send(Reply.error(problem).line())
 
       // A line with no id may come from a client that speaks some other protocol.
       if problem.id is none { return }
-      continue
-    }
-
-    match request {
-      :compare(submission) => compare(edit connection, submission)
-      :ping(reference) => connection.send(Reply.pong(reference).line())
     }
   }
 }
 
-fn compare(edit connection: listener.Connection, submission: Submission) {
+fn answer(edit connection: listener.Connection, line: [u8], changed: tasks.Notify) {
+  match protocol.parse_request(line) {
+    :compare(submission) => start(submission, changed)
+    :ping(reference) => connection.send(Reply.pong(reference).line())
+  }
+}
+
+fn start(submission: Submission, changed: tasks.Notify) {
   Submission { id, comparison } = submission
-  plan = Plan(comparison.value) catch mistake {
-    return connection.send(
-      Reply.error(Problem { id, code: :invalid, message: mistake.message }).line()
-    )
+  trial = Trial(Plan(comparison.value)) catch mistake {
+    fail Problem { id, code: :invalid, message: mistake.message }
   }
 
-  var trial = Trial(plan)
-  loop {
-    connection.send(Reply.result(Report.of(id, trial)).line())
-    if trial.is_over() { return }
-
-    connection.flush()
-    trial = cores.compute(() => trial.advanced(effort_per_report)) else return
-  }
+  workers.change(changed, calls => calls.add(id, trial))
 }
+
+fn send_reports(edit connection: listener.Connection) {
+  for report in shared_state.change(OpenCalls, (calls, _) => calls.take_unsent()) {
+    connection.send(Reply.result(report).line())
+  }
+
+  connection.mark_idle()
+}
+
+fn has_open_calls() -> Bool { shared_state.read(OpenCalls, calls => not calls.is_empty()) }
+
+fn has_unsent_reports() -> Bool { shared_state.read(OpenCalls, calls => calls.has_unsent()) }
 
 // The listener calls this whenever a connection ends, unless handle_connection returned normally.
 pub fn send_goodbye(socket: net.Conn, reason: listener.EndReason) {

@@ -1,0 +1,79 @@
+// The comparisons that one connection has open, which its own task and its workers share.
+//
+// Each keeps only its latest report. So a slow reader skips some progress, and can't make the
+// server hold more.
+import ./protocol { Problem, Report, Status }
+import ./trial { Trial }
+
+pub const max_calls = 64
+
+// A client may use an id again once its call has ended, so workers go by a ticket that's never
+// reused.
+pub type Ticket = Int
+
+pub data Job { ticket: Ticket, id: Text, trial: Trial }
+
+type Call { ticket: Ticket, unstarted: Trial?, latest: Report, is_sent: Bool = false }
+
+pub type Calls { open: List<Call> = [], next_ticket: Ticket = 0 }
+  claim @open.size <= max_calls
+
+pub fn Calls.new() -> Calls { Calls {} }
+
+pub fn Calls.is_empty(self) -> Bool { @open.is_empty() }
+
+pub fn Calls.has_unsent(self) -> Bool { @open.any(call => not call.is_sent) }
+
+pub fn Calls.add(edit self, id: Str, take trial: Trial) fails Problem {
+  if @open.any(call => call.latest.id == id) {
+    fail Problem { id, code: :id_in_use, message: "a comparison with this id is still running" }
+  }
+
+  if @open.size >= max_calls {
+    fail Problem {
+      id,
+      code: :busy,
+      message: "a connection may run {max_calls} comparisons at once",
+    }
+  }
+
+  latest = Report.of(id, trial)
+  @open.push(Call { ticket: @next_ticket, unstarted: trial, latest })
+  @next_ticket += 1
+}
+
+// Hands the oldest call that has no worker to the one that asks.
+pub fn Calls.take_job(edit self) -> Job? {
+  for edit call in @open {
+    if call.unstarted.take() is some(trial) {
+      return Job { ticket: call.ticket, id: call.latest.id, trial }
+    }
+  }
+
+  none
+}
+
+// Replaces a running call's report. Once a call has ended, its report is final.
+pub fn Calls.update(edit self, ticket: Ticket, take report: Report) {
+  edit call = @open.first_where(each => each.is_running_as(ticket)) else return
+  call.latest = report
+  call.is_sent = false
+}
+
+// Ends a running call with the results that it has so far.
+pub fn Calls.stop(edit self, ticket: Ticket, status: Status) {
+  call = @open.first_where(each => each.is_running_as(ticket)) else return
+  @update(ticket, Report { ..call.latest, status })
+}
+
+// Returns the reports to send, and forgets the calls that have ended.
+pub fn Calls.take_unsent(edit self) -> List<Report> {
+  reports = @open.filter(call => not call.is_sent).map(call => call.latest)
+  @open.retain(call => call.latest.status is :running)
+  for edit call in @open { call.is_sent = true }
+  reports
+}
+
+fn Call.is_running_as(self, ticket: Ticket) -> Bool {
+  @ticket == ticket and @latest.status is :running
+}

@@ -1,0 +1,60 @@
+// Runs a connection's comparisons side by side. The simulation itself runs on helper threads.
+import cores
+import semaphore { Semaphore }
+import shared_state { SharedState }
+import tasks
+import ./calls { Calls, Job, max_calls }
+import ./protocol { Report }
+import ./trial { Trial }
+
+// This takes about a tenth of a second.
+const effort_per_report = 2_000_000
+
+// Each connection provides its own of both.
+pub shared port OpenCalls = SharedState<Calls>
+shared port Turns = Semaphore
+
+// Changes the connection's calls, and wakes the tasks that wait on `changed`.
+pub fn change<E>(changed: tasks.Notify, edit_calls: pure fn(edit Calls) fails E) fails E {
+  shared_state.change(OpenCalls, (calls, tx) => {
+    edit_calls(edit calls)
+    tx.wake_all(changed)
+  })
+}
+
+// Works on each call that the connection adds, until it's canceled. The calls take turns, so that a
+// connection never asks for more threads than there are cores.
+pub fn run(changed: tasks.Notify) {
+  with Turns = Semaphore(cores.count()) {
+    tasks.workers(
+      max_tasks: max_calls,
+      () => changed.wait_for_item(
+        () => shared_state.change(OpenCalls, (calls, _) => calls.take_job())
+      ),
+      job => tasks.isolated(() => run_job(job, changed)) catch stop {
+        Log.line("a comparison failed: {stop}")
+        change(changed, calls => calls.stop(job.ticket, :failed))
+      },
+    )
+  }
+}
+
+fn run_job(job: Job, changed: tasks.Notify) {
+  var trial = job.trial
+  while not trial.is_over() {
+    trial = take_turn(trial) else return
+    report = Report.of(job.id, trial)
+    change(changed, calls => calls.update(job.ticket, report))
+    _ = tasks.sleep(0s)  // A short turn may never wait, and the report should go out now.
+  }
+}
+
+// Returns none only if the task is canceled, since it has no deadline.
+fn take_turn(trial: Trial) -> Trial? {
+  semaphore.with_permit(
+    Turns,
+    () => cores.compute(() => trial.advanced(effort_per_report)),
+  ) catch _ {
+    none
+  }
+}
