@@ -22,6 +22,10 @@ pub fn Calls.new() -> Calls { Calls {} }
 
 pub fn Calls.is_empty(self) -> Bool { @open.is_empty() }
 
+pub fn Calls.is_running(self, ticket: Ticket) -> Bool {
+  @open.any(call => call.is_running_as(ticket))
+}
+
 pub fn Calls.has_unsent(self) -> Bool { @open.any(call => not call.is_sent) }
 
 pub fn Calls.add(edit self, id: Str, take trial: Trial) fails Problem {
@@ -64,6 +68,13 @@ pub fn Calls.update(edit self, ticket: Ticket, take report: Report) {
 pub fn Calls.stop(edit self, ticket: Ticket, status: Status) {
   call = @open.first_where(each => each.is_running_as(ticket)) else return
   @update(ticket, Report { ..call.latest, status })
+}
+
+// A call that has just ended keeps its own last report, which then answers the cancel too.
+pub fn Calls.cancel(edit self, id: Str) fails Problem {
+  call = @open.first_where(each => each.latest.id == id)
+    else fail Problem { id, code: :not_running, message: "no comparison with this id is running" }
+  @stop(call.ticket, :canceled)
 }
 
 // Returns the reports to send, and forgets the calls that have ended.

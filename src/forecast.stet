@@ -11,7 +11,7 @@ pub type Name = Text where 1 <= it.size <= 128
 pub type Milliseconds = Int
 
 type IntervalMinutes = Int where 1 <= it <= 1440
-type ExpectedCalls = F64 where 0.0 <= it <= max_daily_calls
+pub type ExpectedCalls = F64 where 0.0 <= it <= max_daily_calls
 type MeanSeconds = F64 where 0.0 <= it <= 86_400.0
 
 pub data Demand {

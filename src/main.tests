@@ -4,6 +4,7 @@ import format
 import json
 import tasks
 import server/scenarios { checkpoint, send_sigterm, wait, write_bytes }
+import ./forecast { Demand, ExpectedCalls, Forecast }
 import ./plan { Comparison }
 import ./protocol { Reply, Report, Request, Submission }
 import ./samples { help_desk }
@@ -86,6 +87,39 @@ test "clients that run several comparisons at once get what each gives alone" wi
         expect outcome("{n}", replies[client]) == outcome("{n}", send("alone", [line]))
       }
     }
+  })
+}
+
+// Nobody calls, so there's never a verdict.
+fn endless() -> Comparison {
+  comparison = help_desk([1])
+  demand = Demand {
+    ..comparison.forecast.demand[0],
+    calls: List.filled<ExpectedCalls>(1440, 1e-15),
+  }
+
+  Comparison {
+    ..comparison,
+    forecast: Forecast { interval_minutes: 1, demand: [demand] },
+    max_days: 100_000,
+  }
+}
+
+const cancel = `{"type":"cancel","id":"long"}`
+
+test "a cancel ends one comparison with its results so far, and frees its id" with scenarios {
+  with_server(() => {
+    lines = simulate(only: [], () => send("a", [
+      compare("long", endless()),
+      compare("short", help_desk([1])),
+      cancel,
+    ]))
+    canceled = outcome("long", lines)
+    expect canceled.status is :canceled and canceled.rosters[0].days == canceled.days
+    expect outcome("short", lines).status is :settled
+
+    expect send("a", [cancel])[0].contains(`"code":"not_running"`)
+    expect outcome("long", send("a", [compare("long", help_desk([1]))])).status is :settled
   })
 }
 

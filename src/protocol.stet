@@ -7,7 +7,7 @@ import ./trial { Standing, Trial }
 pub const max_line_size = 1 << 20
 const max_id_size = 128
 
-pub type Request = compare(Submission) | ping(Reference)
+pub type Request = compare(Submission) | cancel(Reference) | ping(Reference)
 pub Request is Json { tag = :member("type") }
 
 pub data Submission { id: Text, comparison: format.Flat<Comparison> }
@@ -19,11 +19,11 @@ pub Reply is Json { tag = :member("type") }
 pub data Report { id: Text, status: Status, days: Size, rosters: List<Standing> }
 
 // Any status but `running` marks a comparison's last reply.
-pub type Status = running | settled | out_of_days | failed
+pub type Status = running | settled | out_of_days | canceled | failed
 
 // A problem with no id is about the whole connection, which then closes.
 pub data Problem { id: Text? = none, code: Code, message: Text }
-pub type Code = bad_line | invalid | id_in_use | busy | full | idle | shutdown
+pub type Code = bad_line | invalid | id_in_use | not_running | busy | full | idle | shutdown
 
 pub fn Report.of(id: Str, trial: Trial) -> Report {
   claim result.days == trial.days and result.rosters == trial.standings()

@@ -44,6 +44,7 @@ fn serve_requests(edit connection: listener.Connection, changed: tasks.Notify) {
 fn answer(edit connection: listener.Connection, line: [u8], changed: tasks.Notify) {
   match protocol.parse_request(line) {
     :compare(submission) => start(submission, changed)
+    :cancel(reference) => workers.change(changed, calls => calls.cancel(reference.id))
     :ping(reference) => connection.send(Reply.pong(reference).line())
   }
 }

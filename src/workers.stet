@@ -3,7 +3,7 @@ import cores
 import semaphore { Semaphore }
 import shared_state { SharedState }
 import tasks
-import ./calls { Calls, Job, max_calls }
+import ./calls { Calls, Job, Ticket, max_calls }
 import ./protocol { Report }
 import ./trial { Trial }
 
@@ -39,7 +39,19 @@ pub fn run(changed: tasks.Notify) {
   }
 }
 
+// Drops the work at once if the call is stopped, even partway through a turn.
 fn run_job(job: Job, changed: tasks.Notify) {
+  tasks.cancel_when(
+    () => run_trial(job, changed),
+    () => _ = changed.wait_until(() => not is_running(job.ticket)),
+  )
+}
+
+fn is_running(ticket: Ticket) -> Bool {
+  shared_state.read(OpenCalls, calls => calls.is_running(ticket))
+}
+
+fn run_trial(job: Job, changed: tasks.Notify) {
   var trial = job.trial
   while not trial.is_over() {
     trial = take_turn(trial) else return
