@@ -70,6 +70,10 @@ pub fn Calls.stop(edit self, ticket: Ticket, status: Status) {
   @update(ticket, Report { ..call.latest, status })
 }
 
+pub fn Calls.stop_all(edit self, status: Status) {
+  for ticket in @open.map(call => call.ticket) { @stop(ticket, status) }
+}
+
 // A call that has just ended keeps its own last report, which then answers the cancel too.
 pub fn Calls.cancel(edit self, id: Str) fails Problem {
   call = @open.first_where(each => each.latest.id == id)

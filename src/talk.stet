@@ -21,7 +21,35 @@ pub const options: listener.Options = listener.Options {
 pub fn handle_connection(edit connection: listener.Connection) {
   changed = tasks.Notify.new()
   with OpenCalls = shared_state.new(Calls()) {
-    tasks.cancel_when(() => serve_requests(edit connection, changed), () => workers.run(changed))
+    tasks.cancel_when(() => serve(edit connection, changed), () => workers.run(changed))
+  }
+}
+
+fn serve(edit connection: listener.Connection, changed: tasks.Notify) {
+  {
+    serve_requests(edit connection, changed) catch :closed {
+      finish_calls(edit connection, changed)
+    }
+  } catch :draining {
+    workers.change(changed, calls => calls.stop_all(:shutdown))
+    as_cleanup(() => {
+      send_reports(edit connection)
+      connection.flush()
+    })
+
+    fail listener.EndReason.draining
+  }
+}
+
+// A client that has closed its sending side may still be reading. If it's gone altogether, one of
+// the next reports fails to send, and that ends the work.
+fn finish_calls(edit connection: listener.Connection, changed: tasks.Notify) {
+  while has_open_calls() {
+    if listener.is_draining() { fail listener.EndReason.draining }
+
+    // A shutdown doesn't end this wait.
+    _ = connection.wait_for(changed, 250ms, has_unsent_reports)
+    send_reports(edit connection)
   }
 }
 

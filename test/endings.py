@@ -1,0 +1,41 @@
+#!/usr/bin/env python3
+"""Ends comparisons while they're at work, which a simulated clock can't do."""
+import socket
+
+from support.harness import ENDLESS, QUICK, Client, server
+
+with server() as process:
+    # A quick comparison overtakes a long one, and only its own connection can cancel that.
+    client, stranger = Client(), Client()
+    client.send("compare", "long", **ENDLESS)
+    client.wait_for_progress()
+    client.send("compare", "quick", **QUICK)
+    quick = client.next_ending()
+    assert (quick["id"], quick["status"]) == ("quick", "settled"), quick
+    client.send("compare", "long", **QUICK)
+    assert client.next_ending()["code"] == "id_in_use"
+    stranger.send("cancel", "long")
+    assert stranger.receive()["code"] == "not_running"
+    client.send("cancel", "long")
+    canceled = client.next_ending()
+    assert canceled["status"] == "canceled" and canceled["days"] > 0, canceled
+
+    # A client that closes its sending side still gets its results.
+    client.send("compare", "quick", **QUICK)
+    client.socket.shutdown(socket.SHUT_WR)
+    assert client.next_ending() == quick
+    assert client.lines.read() == b""
+
+    # A shutdown sends the results so far, whether or not the client can still send.
+    clients = [Client(), Client()]
+    for client in clients:
+        client.send("compare", "long", **ENDLESS)
+    clients[1].socket.shutdown(socket.SHUT_WR)
+    for client in clients:
+        client.wait_for_progress()
+    process.terminate()
+    for client in clients:
+        last = client.next_ending()
+        assert last.get("status") == "shutdown" and last["days"] > 0, last
+        assert client.receive()["code"] == "shutdown"
+    process.wait(timeout=10)

@@ -1,0 +1,71 @@
+"""Starts the built server, and talks to it over real sockets."""
+import contextlib
+import json
+import os
+import socket
+import subprocess
+
+PORT = int(os.environ["PORT"])
+
+
+@contextlib.contextmanager
+def server():
+    command = [os.environ["PROGRAM"], "--listen", f"127.0.0.1:{PORT}"]
+    process = subprocess.Popen(command, stdout=subprocess.PIPE)
+    try:
+        assert process.stdout.readline().startswith(b"listening on")
+        yield process
+        process.terminate()
+        assert process.wait(timeout=10) == 0
+    finally:
+        process.kill()
+
+
+class Client:
+    def __init__(self):
+        self.socket = socket.create_connection(("127.0.0.1", PORT), timeout=100)
+        self.lines = self.socket.makefile("rb")
+
+    def send(self, type, id, **fields):
+        line = json.dumps({"type": type, "id": id, **fields}, separators=(",", ":"))
+        self.socket.sendall(line.encode() + b"\n")
+
+    def receive(self):
+        reply = json.loads(self.lines.readline())
+        for roster in reply.get("rosters", []):
+            calls = roster["calls"]
+            assert calls["offered"] == calls["answered"] + calls["hung_up"] + calls["still_waiting"]
+            assert roster["days"] == reply["days"] or roster["verdict"] != "too_close"
+        return reply
+
+    def wait_for_progress(self):
+        while self.receive()["days"] == 0:
+            pass
+
+    def next_ending(self):
+        """Returns the next reply that isn't progress."""
+        while (reply := self.receive()).get("status") == "running":
+            pass
+        return reply
+
+    def close(self):
+        self.lines.close()
+        self.socket.close()
+
+
+def help_desk(calls, agent_counts):
+    """A day of one-minute intervals, with a roster for each number of agents."""
+    demand = {"skill": "tech", "calls": calls, "handle_seconds": 240, "patience_seconds": 120}
+    shift = {"team": "desk", "start_minute": 0, "end_minute": len(calls)}
+    return {
+        "forecast": {"interval_minutes": 1, "demand": [demand]},
+        "teams": [{"name": "desk", "skills": ["tech"]}],
+        "rosters": [{"name": str(n), "shifts": [{**shift, "agents": n}]} for n in agent_counts],
+        "target": {"share": 0.8, "within_seconds": 20},
+    }
+
+
+QUICK = help_desk([20] * 480, [60, 100])
+
+# Nobody calls, so there's never a verdict, and the many agents make its days last for minutes in all.
+ENDLESS = {**help_desk([1e-15], range(19_969, 20_001)), "max_days": 100_000}
