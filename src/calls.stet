@@ -11,9 +11,15 @@ pub const max_calls = 64
 // reused.
 pub type Ticket = Int
 
-pub data Job { ticket: Ticket, id: Text, trial: Trial }
+pub data Job { ticket: Ticket, id: Text, trial: Frozen<Trial> }
 
-type Call { ticket: Ticket, unstarted: Trial?, latest: Report, is_sent: Bool = false }
+// Every change copies the open calls, so their large parts are frozen.
+type Call {
+  ticket: Ticket,
+  unstarted: Frozen<Trial>?,
+  latest: Frozen<Report>,
+  is_sent: Bool = false,
+}
 
 pub type Calls { open: List<Call> = [], next_ticket: Ticket = 0 }
   claim @open.size <= max_calls
@@ -41,8 +47,8 @@ pub fn Calls.add(edit self, id: Str, take trial: Trial) fails Problem {
     }
   }
 
-  latest = Report.of(id, trial)
-  @open.push(Call { ticket: @next_ticket, unstarted: trial, latest })
+  latest = Frozen.of(Report.of(id, trial))
+  @open.push(Call { ticket: @next_ticket, unstarted: Frozen.of(trial), latest })
   @next_ticket += 1
 }
 
@@ -60,14 +66,14 @@ pub fn Calls.take_job(edit self) -> Job? {
 // Replaces a running call's report. Once a call has ended, its report is final.
 pub fn Calls.update(edit self, ticket: Ticket, take report: Report) {
   edit call = @open.first_where(each => each.is_running_as(ticket)) else return
-  call.latest = report
+  call.latest = Frozen.of(report)
   call.is_sent = false
 }
 
 // Ends a running call with the results that it has so far.
 pub fn Calls.stop(edit self, ticket: Ticket, status: Status) {
   call = @open.first_where(each => each.is_running_as(ticket)) else return
-  @update(ticket, Report { ..call.latest, status })
+  @update(ticket, Report { ..call.latest.value, status })
 }
 
 pub fn Calls.stop_all(edit self, status: Status) {
@@ -83,7 +89,7 @@ pub fn Calls.cancel(edit self, id: Str) fails Problem {
 
 // Returns the reports to send, and forgets the calls that have ended.
 pub fn Calls.take_unsent(edit self) -> List<Report> {
-  reports = @open.filter(call => not call.is_sent).map(call => call.latest)
+  reports = @open.filter(call => not call.is_sent).map(call => call.latest.value)
   @open.retain(call => call.latest.status is :running)
   for edit call in @open { call.is_sent = true }
   reports

@@ -67,14 +67,10 @@ pub fn Plan.new(comparison: Comparison) -> Plan fails Mistake {
 fn crew_of(team: Team, roster: Roster, forecast: Forecast) -> Crew {
   // A crew has exactly the skills that the client gave its team.
   claim every skill, line in forecast.demand {
-    result.skills.has(skill) == team.skills.has(line.skill)
+    result.has_skill.get(skill) == team.skills.has(line.skill)
   }
 
-  var skills = List<Size>()
-  for skill, line in forecast.demand {
-    if team.skills.has(line.skill) { skills.push(skill) }
-  }
-
+  has_skill = forecast.demand.map(line => team.skills.has(line.skill))
   shifts = roster.shifts.filter(shift => shift.team == team.name).map(shift => {
     routing.Shift {
       agents: shift.agents,
@@ -83,7 +79,7 @@ fn crew_of(team: Team, roster: Roster, forecast: Forecast) -> Crew {
     }
   })
 
-  Crew { skills, shifts }
+  Crew { has_skill, shifts }
 }
 
 fn check_distinct(kind: Str, names: [Name]) {

@@ -20,8 +20,14 @@ test "each team becomes a crew, with its own skills and shifts" {
   plan = Plan(comparison)
   expect plan.max_wait == 20_000
   expect plan.rosters[0].crews == [
-    Crew { skills: [1], shifts: [routing.Shift { agents: 3, start: 0, end: 3_600_000 }] },
-    Crew { skills: [0, 1], shifts: [routing.Shift { agents: 2, start: 600_000, end: 1_200_000 }] },
+    Crew {
+      has_skill: [false, true],
+      shifts: [routing.Shift { agents: 3, start: 0, end: 3_600_000 }],
+    },
+    Crew {
+      has_skill: [true, true],
+      shifts: [routing.Shift { agents: 2, start: 600_000, end: 1_200_000 }],
+    },
   ]
 }
 

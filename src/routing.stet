@@ -8,8 +8,8 @@ import ./forecast { Caller, Milliseconds }
 // Its agents take calls from `start` until just before `end`, and finish the call that they're on.
 pub data Shift { agents: Size, start: Milliseconds, end: Milliseconds }
 
-// Agents with the same skills, which are positions in the forecast's `demand`.
-pub data Crew { skills: List<Size>, shifts: List<Shift> }
+// Agents with the same skills. `has_skill` has an item for each of the forecast's skills.
+pub data Crew { has_skill: List<Bool>, shifts: List<Shift> }
 
 pub type Outcome = answered(crew: Size, wait: Milliseconds) | hung_up | still_waiting
 
@@ -33,8 +33,9 @@ pub fn serve(crews: [Crew], callers: [Caller], closing: Milliseconds) -> List<Ou
 
 spec fn is_possible(outcome: Outcome, caller: Caller, crews: [Crew], closing: Int) -> Bool {
   match outcome {
-    :answered(crew, wait) =>
-      crew < crews.size and crews[crew].skills.has(caller.skill) and 0 <= wait <= caller.patience
+    :answered(crew, wait) => crew < crews.size
+      and crews[crew].has_skill.get(caller.skill) == true
+      and 0 <= wait <= caller.patience
     :hung_up => caller.arrival + caller.patience < closing
     :still_waiting => caller.arrival + caller.patience >= closing
   }
@@ -67,7 +68,7 @@ fn serve_one(
 fn first_free(crews: [Crew], edit agents: [Heap<Agent>], caller: Caller) -> Candidate? {
   var best: Candidate? = none
   for index, crew in crews {
-    if not crew.skills.has(caller.skill) { continue }
+    if not crew.has_skill[caller.skill] { continue }
     agent = next_on_shift(edit agents[index], caller.arrival) else continue
     if best is some(other) and other.agent.free_at <= agent.free_at { continue }
     best = Candidate { crew: index, agent }

@@ -4,8 +4,11 @@ fn caller(arrival: Int, skill: Size = 0, patience: Int = 1000) -> Caller {
   Caller { arrival, skill, handle_time: 10, patience }
 }
 
-fn one_agent(take skills: List<Size>, start: Int = 0, end: Int = 100) -> Crew {
-  Crew { skills, shifts: [Shift { agents: 1, start, end }] }
+fn one_agent(skills: [Int], start: Int = 0, end: Int = 100) -> Crew {
+  Crew {
+    has_skill: List.filled_by(3, skill => skills.has(skill)),
+    shifts: [Shift { agents: 1, start, end }],
+  }
 }
 
 test "callers wait their turn, and one who hangs up takes none of the agent's time" {
@@ -48,7 +51,7 @@ fn serve_by_ticks(crews: [Crew], callers: [Caller], closing: Int) -> List<Outcom
       waiting = callers[index]
       seats.sort_by(seat => (seat.idle_since, seat.crew, seat.shift.end))
       free = seats.find_where(seat => {
-        seat.idle_since <= now < seat.shift.end and crews[seat.crew].skills.has(waiting.skill)
+        seat.idle_since <= now < seat.shift.end and crews[seat.crew].has_skill[waiting.skill]
       })
 
       if free is some(at) {
@@ -72,8 +75,7 @@ fn random_crew(edit rng: random.Rng) -> Crew {
     shifts.push(Shift { agents: rng.below(3), start, end: rng.between(start + 1, 60) })
   }
 
-  skill_count = rng.below(4)
-  Crew { skills: rng.sample<Size>([0, 1, 2], skill_count), shifts }
+  Crew { has_skill: List.filled_by(3, _ => rng.chance(0.5)), shifts }
 }
 
 // The day is only 60 ticks long, so that ties of every kind are common.

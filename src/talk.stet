@@ -3,6 +3,7 @@
 import net
 import shared_state
 import tasks
+import server/config
 import server/listener
 import ./calls { Calls }
 import ./plan { Plan }
@@ -16,6 +17,7 @@ pub const options: listener.Options = listener.Options {
   read_timeout: max_silence,
   shutdown_timeout: 4s,
   files_per_connection: 0,
+  memory_per_connection: max_line_size,
 }
 
 pub fn handle_connection(edit connection: listener.Connection) {
@@ -79,6 +81,10 @@ fn answer(edit connection: listener.Connection, line: [u8], changed: tasks.Notif
 
 fn start(submission: Submission, changed: tasks.Notify) {
   Submission { id, comparison } = submission
+  if not config.has_memory_for_growth() {
+    fail Problem { id, code: :busy, message: "the server is short of memory" }
+  }
+
   trial = Trial(Plan(comparison.value)) catch mistake {
     fail Problem { id, code: :invalid, message: mistake.message }
   }

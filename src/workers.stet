@@ -52,7 +52,7 @@ fn is_running(ticket: Ticket) -> Bool {
 }
 
 fn run_trial(job: Job, changed: tasks.Notify) {
-  var trial = job.trial
+  var trial = job.trial.value
   while not trial.is_over() {
     trial = take_turn(trial) else return
     report = Report.of(job.id, trial)
