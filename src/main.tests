@@ -35,8 +35,11 @@ fn reports(id: Str, lines: [Text]) -> List<Report> {
 }
 
 test "a comparison streams its results until every roster is clear" with scenarios {
+  // A huge roster and a high target make this take two turns.
+  var comparison = help_desk([1, 20_000])
+  comparison.target.share = 0.965
   with_server(() => {
-    stream = reports("q", send("a", [compare("q", help_desk([1, 9]))]))
+    stream = reports("q", send("a", [compare("q", comparison)]))
     expect stream.map(report => report.status) == [:running, :running, :settled]
     expect stream.map(report => report.rosters.map(roster => roster.verdict))
       == [[:too_close, :too_close], [:below, :too_close], [:below, :above]]

@@ -28,21 +28,18 @@ pub fn Trial.new(take plan: Plan) -> Trial {
   Trial { plan: Frozen.of(plan), evidence }
 }
 
-pub fn Trial.is_settled(self) -> Bool { @close_count() == 0 }
+pub fn Trial.is_settled(self) -> Bool {
+  @evidence.all(each => each.verdict(@plan.target) is not :too_close)
+}
 
 pub fn Trial.is_over(self) -> Bool { @is_settled() or @days == @plan.max_days }
 
-fn Trial.close_count(self) -> Int {
-  @evidence.count(each => each.verdict(@plan.target) is :too_close)
-}
-
-// Returns the trial after more days. It stops when a roster gets its verdict, the days run out or
-// about `effort` has been spent, which counts the callers and agents that were simulated. The
-// effort decides only when there's a pause, and never changes a result.
+// Returns the trial after more days. It stops when the trial is over or about `effort` has been
+// spent, which counts the callers and agents that were simulated. The effort decides only when
+// there's a pause, and never changes a result.
 pub fn Trial.advanced(take self, effort: Int) -> Trial {
-  close_count = @close_count()
   var spent = 0
-  while spent < effort and @close_count() == close_count and not @is_over() { spent += @run_day() }
+  while spent < effort and not @is_over() { spent += @run_day() }
   self
 }
 
