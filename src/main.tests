@@ -170,6 +170,14 @@ test "a silent client is told why it's dropped" with scenarios {
   })
 }
 
+test "a line that is never finished doesn't hold the connection" with scenarios {
+  with_server(() => {
+    expect not write_bytes("a", `{"type":`, 1s).is_closed()
+    wait(61s)
+    expect write_bytes("a", "", 1s).is_closed()
+  })
+}
+
 test "a shutdown doesn't wait for an idle client" with scenarios {
   with_server(() => {
     expect send("a", [ping]) == [pong]

@@ -56,11 +56,12 @@ fn finish_calls(edit connection: listener.Connection, changed: tasks.Notify) {
 }
 
 fn serve_requests(edit connection: listener.Connection, changed: tasks.Notify) {
+  // The listener counts silence from the last input, but a client that is waiting for results has
+  // no reason to speak. So it's counted here, from the end of the last comparison.
+  connection.idle_timeout = forever
   loop {
     send_reports(edit connection)
-
-    // A client that is waiting for results has no reason to speak.
-    connection.idle_timeout = if has_open_calls() { forever } else { max_silence }
+    if not has_open_calls() { wait_for_request(edit connection, changed) }
     line = connection.read_line_or(max_line_size, changed, has_unsent_reports) else continue
     answer(edit connection, line, changed) catch Problem(problem) {
       connection.send(Reply.error(problem).line())
@@ -68,6 +69,12 @@ fn serve_requests(edit connection: listener.Connection, changed: tasks.Notify) {
       // A line with no id may come from a client that speaks some other protocol.
       if problem.id is none { return }
     }
+  }
+}
+
+fn wait_for_request(edit connection: listener.Connection, changed: tasks.Notify) {
+  if connection.wait_for_input_or(changed, max_silence, () => false) is :timed_out {
+    fail listener.EndReason.idle
   }
 }
 
