@@ -5,7 +5,7 @@
 import ./protocol { Problem, Report, Status }
 import ./trial { Trial }
 
-pub const max_calls = 64
+const max_calls = 64
 
 // A client may use an id again once its call has ended, so workers go by a ticket that's never
 // reused.

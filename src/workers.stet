@@ -3,7 +3,7 @@ import cores
 import semaphore { Semaphore }
 import shared_state { SharedState }
 import tasks
-import ./calls { Calls, Job, Ticket, max_calls }
+import ./calls { Calls, Job, Ticket }
 import ./protocol { Report }
 import ./trial { Trial }
 
@@ -27,7 +27,7 @@ pub fn change<E>(changed: tasks.Notify, edit_calls: pure fn(edit Calls) fails E)
 pub fn run(changed: tasks.Notify) {
   with Turns = Semaphore(cores.count()) {
     tasks.workers(
-      max_tasks: max_calls,
+      max_tasks: tasks.unlimited,  // `Calls` has the limit, and a full pool would log a warning.
       () => changed.wait_for_item(
         () => shared_state.change(OpenCalls, (calls, _) => calls.take_job())
       ),

@@ -2,7 +2,7 @@
 """Ends comparisons while they're at work, which a simulated clock can't do."""
 import socket
 
-from support.harness import ENDLESS, QUICK, Client, server
+from support.harness import ENDLESS, QUICK, Client, help_desk, server
 
 with server() as process:
     # A quick comparison overtakes a long one, and only its own connection can cancel that.
@@ -39,3 +39,11 @@ with server() as process:
         assert last.get("status") == "shutdown" and last["days"] > 0, last
         assert client.receive()["code"] == "shutdown"
     process.wait(timeout=10)
+
+# A comparison that runs out of memory says so, and its connection carries on.
+with server(STET_MEMORY="16M"):
+    client = Client()
+    client.send("compare", "huge", **help_desk([170] * 1440, [1000]))
+    assert client.next_ending()["status"] == "failed"
+    client.send("compare", "quick", **QUICK)
+    assert client.next_ending() == quick

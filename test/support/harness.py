@@ -9,9 +9,9 @@ PORT = int(os.environ["PORT"])
 
 
 @contextlib.contextmanager
-def server():
+def server(**settings):
     command = [os.environ["PROGRAM"], "--listen", f"127.0.0.1:{PORT}"]
-    process = subprocess.Popen(command, stdout=subprocess.PIPE)
+    process = subprocess.Popen(command, stdout=subprocess.PIPE, env={**os.environ, **settings})
     try:
         assert process.stdout.readline().startswith(b"listening on")
         yield process
@@ -67,5 +67,5 @@ def help_desk(calls, agent_counts):
 
 QUICK = help_desk([20] * 480, [60, 100])
 
-# Nobody calls, so there's never a verdict, and the many agents make its days last for minutes in all.
+# Nobody calls, so there's never a verdict, and its many agents keep it busy for about a minute.
 ENDLESS = {**help_desk([1e-15], range(19_969, 20_001)), "max_days": 100_000}
