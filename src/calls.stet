@@ -65,6 +65,13 @@ pub fn Calls.take_job(edit self) -> Job? {
 
 // Replaces a running call's report. Once a call has ended, its report is final.
 pub fn Calls.update(edit self, ticket: Ticket, take report: Report) {
+  claim @open.size == old @open.size
+  claim every i, before in old @open {
+    if before.ticket != ticket or before.latest.status is not :running {
+      identical(@open[i], before)
+    }
+  }
+
   edit call = @open.first_where(each => each.is_running_as(ticket)) else return
   call.latest = Frozen.of(report)
   call.is_sent = false
@@ -89,6 +96,9 @@ pub fn Calls.cancel(edit self, id: Str) fails Problem {
 
 // Returns the reports to send, and forgets the calls that have ended.
 pub fn Calls.take_unsent(edit self) -> List<Report> {
+  claim every before in old @open { before.is_sent or result.has(before.latest.value) }
+  claim every kept in @open { kept.is_sent and kept.latest.status is :running }
+
   reports = @open.filter(call => not call.is_sent).map(call => call.latest.value)
   @open.retain(call => call.latest.status is :running)
   for edit call in @open { call.is_sent = true }

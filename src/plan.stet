@@ -46,6 +46,15 @@ pub type Plan {
 pub data Mistake { message: Text }
 
 pub fn Plan.new(comparison: Comparison) -> Plan fails Mistake {
+  // Every crew has exactly the skills that the client gave its team.
+  claim if succeeds {
+    every staffing in result.rosters {
+      staffing.crews.size == comparison.teams.size and every i, crew in staffing.crews {
+        has_skills_of(crew, comparison.teams[i], result.forecast)
+      }
+    }
+  }
+
   Comparison { forecast, teams, rosters, target, max_days, seed } = comparison
   check_distinct("team", teams.map(team => team.name))
   check_distinct("roster", rosters.map(roster => roster.name))
@@ -64,11 +73,12 @@ pub fn Plan.new(comparison: Comparison) -> Plan fails Mistake {
   }
 }
 
+spec fn has_skills_of(crew: Crew, team: Team, forecast: Forecast) -> Bool {
+  every skill, line in forecast.demand { crew.has_skill.get(skill) == team.skills.has(line.skill) }
+}
+
 fn crew_of(team: Team, roster: Roster, forecast: Forecast) -> Crew {
-  // A crew has exactly the skills that the client gave its team.
-  claim every skill, line in forecast.demand {
-    result.has_skill.get(skill) == team.skills.has(line.skill)
-  }
+  claim has_skills_of(result, team, forecast)
 
   has_skill = forecast.demand.map(line => team.skills.has(line.skill))
   shifts = roster.shifts.filter(shift => shift.team == team.name).map(shift => {

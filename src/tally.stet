@@ -40,6 +40,11 @@ pub fn Tally.of(outcomes: [Outcome], max_wait: Milliseconds) -> Tally {
 }
 
 pub fn Tally.plus(self, other: Tally) -> Tally {
+  claim result.offered == @offered + other.offered
+  claim result.answered == @answered + other.answered
+  claim result.on_time == @on_time + other.on_time
+  claim result.hung_up == @hung_up + other.hung_up
+
   Tally {
     offered: @offered + other.offered,
     answered: @answered + other.answered,
