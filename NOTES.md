@@ -17,3 +17,17 @@ SPEC.md leaves these open. Each has the answer that the program gives today.
 4. Every result says how many days were simulated for it.
 5. A roster is called above or below my target only when that is clear. It then stops, and the close ones keep running.
 6. Each of my comparisons ends exactly once, and other calls never change its numbers.
+
+## Other rules
+
+- Calls arrive at random (Poisson) at each interval's forecast rate. Handle times and patience are exponential, with the given means of up to a day.
+- Each day starts with nobody waiting, and a caller who hangs up doesn't call back.
+- A free agent takes the longest-waiting call that they have the skill for. A new call goes to the skilled agent who has been free the longest, and a tie goes to the team that is listed first.
+- An agent finishes the call that they're on when their shift ends. There are no breaks, other than gaps between shifts.
+- A wait of exactly `within_seconds` is on time.
+- A skill that nobody on a roster has is allowed, and its calls go unanswered. A team's skill that isn't in the forecast is refused, as a likely misspelling.
+- An unknown field, a repeated name, a forecast with no calls and a shift that runs past closing time are refused.
+- A roster that stops early has met only the first of the days that the others meet, so its share is rougher than theirs.
+- A client that reads slowly may miss some progress, but not a comparison's last result. One that reads nothing for 60 seconds while replies are backed up is dropped.
+- A client that closes only its sending side still gets its results. When a connection is dropped, its comparisons stop.
+- A connection with no comparison running is closed after 60 seconds of silence.
