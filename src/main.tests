@@ -24,6 +24,8 @@ fn receive(connection: Str) -> List<Text> { send(connection, []) }
 const ping = `{"type":"ping","id":"p"}`
 const pong = `{"type":"pong","id":"p"}`
 
+fn ping_as(id: Str) -> Text { `{"type":"ping","id":"` + id + `"}` }
+
 fn compare(id: Str, take comparison: Comparison) -> Text {
   json.encode(Request.compare(Submission { id, comparison: format.Flat(comparison) }))
 }
@@ -157,6 +159,17 @@ test "a line with no id closes the connection" with scenarios {
     reply = write_bytes("a", "{line}\n{ping}\n", 1s)
     expect reply.bytes().starts_with(`{"type":"error","code":"bad_line",`)
     expect not reply.bytes().contains("pong")
+    expect reply.is_closed()
+  })
+}
+
+test "an id's limit counts bytes" with scenarios {
+  longest = each("x".repeat(128), "é".repeat(64), "📞".repeat(32))
+  with_server(() => {
+    expect send("a", [ping_as(longest)]) == [`{"type":"pong","id":"` + longest + `"}`]
+
+    reply = write_bytes("a", ping_as(each("", "{longest}x", "é".repeat(100))) + "\n", 1s)
+    expect reply.bytes().starts_with(`{"type":"error","code":"bad_line",`)
     expect reply.is_closed()
   })
 }

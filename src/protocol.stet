@@ -1,17 +1,17 @@
 // The messages on the wire. Each is one line of JSON, and a reply has the id of its request.
 import format
 import json { Json }
+import ./forecast { Name }
 import ./plan { Comparison }
 import ./trial { Standing, Trial }
 
 pub const max_line_size = 1 << 20
-const max_id_size = 128
 
 pub type Request = compare(Submission) | cancel(Reference) | ping(Reference)
 pub Request is Json { tag = :member("type") }
 
-pub data Submission { id: Text, comparison: format.Flat<Comparison> }
-pub data Reference { id: Text }
+pub data Submission { id: Name, comparison: format.Flat<Comparison> }
+pub data Reference { id: Name }
 
 pub type Reply = result(Report) | pong(Reference) | error(Problem)
 pub Reply is Json { tag = :member("type") }
@@ -39,7 +39,7 @@ fn status_of(trial: Trial) -> Status {
 pub fn Reply.line(self) -> Text { "{json.encode(self)}\n" }
 
 pub fn parse_request(line: [u8]) -> Request fails Problem {
-  id = json.parse(line).at("id").text(1, max_id_size) catch e {
+  id = json.parse(line).at("id").decode<Name>() catch e {
     fail Problem { code: :bad_line, message: e.public_message() }
   }
 
