@@ -51,9 +51,16 @@ pub data Caller {
   patience: Milliseconds,
 }
 
+pub spec fn is_in_order(callers: [Caller]) -> Bool {
+  every i in 1..callers.size { callers[i - 1].arrival <= callers[i].arrival }
+}
+
 // Returns one day's callers in order of arrival. Each day has a random stream of its own, so it
 // doesn't depend on the days that were drawn before it.
 pub fn Forecast.callers(self, seed: Int, day: Int) -> List<Caller> {
+  claim is_in_order(result)
+  claim every caller in result { caller.skill < @demand.size }
+
   var rng = random.stream(seed, day), callers = List<Caller>()
   length = minutes(@interval_minutes)
   for skill, line in @demand {

@@ -46,10 +46,56 @@ test "each interval gets a Poisson number of calls, with the forecast as its mea
   }
 }
 
-test "handle times and patience have the forecast's means" {
-  callers = Forecast { interval_minutes: 60, demand: [demand("tech", [40_000.0])] }.callers(1, 0)
-  expect is_near(mean(callers.map(caller => caller.handle_time)), 240_000.0, 0.02)
-  expect is_near(mean(callers.map(caller => caller.patience)), 60_000.0, 0.02)
+// No two of its means are alike, so a time that is drawn from the wrong one shows.
+fn busy_hour() -> Forecast {
+  Forecast {
+    interval_minutes: 60,
+    demand: [
+      Demand { skill: "tech", calls: [40_000.0], handle_seconds: 240.0, patience_seconds: 60.0 },
+      Demand { skill: "sales", calls: [50_000.0], handle_seconds: 30.0, patience_seconds: 500.0 },
+      Demand { skill: "billing", calls: [60_000.0], handle_seconds: 2.5, patience_seconds: 0.0 },
+    ],
+  }
+}
+
+// An exponential time's standard deviation equals its mean, and 1 in e of them is above that.
+fn expect_exponential(times: [Milliseconds], mean_seconds: F64) {
+  expected = mean_seconds * 1000.0
+  expect is_near(mean(times), expected, 0.02)
+  expect is_near(variance(times).sqrt(), expected, 0.03)
+  if expected > 0.0 {
+    expect is_near(F64(times.count(time => F64(time) > expected)) / F64(times.size), 0.3679, 0.03)
+  }
+}
+
+test "handle times and patience are exponential, with their own skill's means" {
+  forecast = busy_hour()
+  everyone = forecast.callers(1, 0)
+  for skill, line in forecast.demand {
+    callers = everyone.filter(caller => caller.skill == skill)
+    expect_exponential(callers.map(caller => caller.handle_time), line.handle_seconds)
+    expect_exponential(callers.map(caller => caller.patience), line.patience_seconds)
+  }
+}
+
+test "a caller's patience says nothing about their handle time" {
+  patient =
+    busy_hour().callers(1, 0).filter(caller => caller.skill == 0 and caller.patience > 60_000)
+  expect is_near(mean(patient.map(caller => caller.handle_time)), 240_000.0, 0.03)
+}
+
+test "calls are spread over the whole of their interval" {
+  callers = busy_hour().callers(1, 0)
+  for minute in 0..60 {
+    expect is_near(F64(callers.count(caller => caller.arrival / 60_000 == minute)), 2500.0, 0.08)
+  }
+}
+
+test "one skill's busy day says nothing about another's" {
+  forecast = Forecast { interval_minutes: 30, demand: [demand("a", [5.0]), demand("b", [5.0])] }
+
+  // The variances of independent counts add up.
+  expect is_near(variance(List.filled_by(4000, day => forecast.callers(1, day).size)), 10.0, 0.1)
 }
 
 test "a forecast that makes no sense is refused as it's read" {
