@@ -72,6 +72,31 @@ fn outcome(id: Str, lines: [Text]) -> Report {
   stream[stream.size - 1]
 }
 
+test "the seed picks the callers, and is 1 if it's left out" with scenarios {
+  request = compare("q", Comparison { ..help_desk([3]), max_days: 5, seed: 1 })
+  with_server(() => {
+    results = [`,"seed":1`, "", `,"seed":2`, `,"seed":-1`, `,"seed":4294967297`].map(seed => {
+      json.encode(Reply.result(outcome("q", send("a", [request.replace(`,"seed":1`, seed)]))))
+    })
+
+    expect results[0] == results[1]
+    expect Set.of(results).size == 4
+  })
+}
+
+const morning: [u8] = embed "../examples/morning.json"
+
+test "the example gives the results that README.md shows" with scenarios {
+  with_server(() => {
+    report = outcome("acme", send("a", [morning.utf8_lossy().replace("\n", "")]))
+    expect report.status is :settled and report.days == 223
+    expect report.rosters.map(roster => "{roster.name}: {roster.verdict} after {roster.days}")
+      == ["lean: below after 16", "peak cover: above after 223", "generous: above after 37"]
+    expect json.encode(report.rosters[0].calls)
+      == `{"offered":7692,"answered":6232,"on_time":4386,"hung_up":1452,"still_waiting":8}`
+  })
+}
+
 test "clients that run several comparisons at once get what each gives alone" with scenarios {
   // Both clients use the same ids, for different comparisons.
   requests = List.filled_by(2, client => {

@@ -46,12 +46,20 @@ pub type Plan {
 pub data Mistake { message: Text }
 
 pub fn Plan.new(comparison: Comparison) -> Plan fails Mistake {
-  // Every crew has exactly the skills that the client gave its team.
+  claim succeeds == is_valid(comparison)
+
+  // The plan is what the client asked for.
   claim if succeeds {
-    every staffing in result.rosters {
-      staffing.crews.size == comparison.teams.size and every i, crew in staffing.crews {
-        has_skills_of(crew, comparison.teams[i], result.forecast)
-      }
+    identical(result.forecast, comparison.forecast)
+      and result.target == comparison.target.share
+      and result.max_wait == comparison.target.within_seconds * 1000
+      and result.max_days == comparison.max_days
+      and result.seed == comparison.seed
+  }
+
+  claim if succeeds {
+    result.rosters.size == comparison.rosters.size and every i, staffing in result.rosters {
+      is_staffing_of(staffing, comparison.rosters[i], comparison)
     }
   }
 
@@ -73,12 +81,59 @@ pub fn Plan.new(comparison: Comparison) -> Plan fails Mistake {
   }
 }
 
+spec fn is_valid(comparison: Comparison) -> Bool {
+  Comparison { forecast, teams, rosters, .. } = comparison
+  are_distinct(teams.map(team => team.name))
+    and are_distinct(rosters.map(roster => roster.name))
+    and (every team in teams { is_valid_team(team, forecast) })
+    and every roster in rosters {
+      is_valid_roster(roster, teams, forecast.demand[0].calls.size * forecast.interval_minutes)
+    }
+}
+
+spec fn are_distinct(names: [Name]) -> Bool {
+  every j, name in names {
+    every i in 0..j { names[i] != name }
+  }
+}
+
+spec fn is_valid_team(team: Team, forecast: Forecast) -> Bool {
+  are_distinct(team.skills) and every skill in team.skills {
+    any line in forecast.demand { line.skill == skill }
+  }
+}
+
+spec fn is_valid_roster(roster: Roster, teams: [Team], open_minutes: Int) -> Bool {
+  roster.shifts.sum(shift => Int(shift.agents)) <= 20_000 and every shift in roster.shifts {
+    shift.start_minute < shift.end_minute <= open_minutes
+      and any team in teams { team.name == shift.team }
+  }
+}
+
+spec fn is_staffing_of(staffing: Staffing, roster: Roster, comparison: Comparison) -> Bool {
+  staffing.name == roster.name
+    and staffing.crews.size == comparison.teams.size
+    and every i, crew in staffing.crews {
+      has_skills_of(crew, comparison.teams[i], comparison.forecast)
+        and has_shifts_of(crew, comparison.teams[i], roster)
+    }
+}
+
+spec fn has_shifts_of(crew: Crew, team: Team, roster: Roster) -> Bool {
+  asked = roster.shifts.filter(shift => shift.team == team.name)
+  crew.shifts.size == asked.size and every i, shift in crew.shifts {
+    shift.agents == asked[i].agents
+      and shift.start == asked[i].start_minute * 60_000
+      and shift.end == asked[i].end_minute * 60_000
+  }
+}
+
 spec fn has_skills_of(crew: Crew, team: Team, forecast: Forecast) -> Bool {
   every skill, line in forecast.demand { crew.has_skill.get(skill) == team.skills.has(line.skill) }
 }
 
 fn crew_of(team: Team, roster: Roster, forecast: Forecast) -> Crew {
-  claim has_skills_of(result, team, forecast)
+  claim has_skills_of(result, team, forecast) and has_shifts_of(result, team, roster)
 
   has_skill = forecast.demand.map(line => team.skills.has(line.skill))
   shifts = roster.shifts.filter(shift => shift.team == team.name).map(shift => {
@@ -93,6 +148,8 @@ fn crew_of(team: Team, roster: Roster, forecast: Forecast) -> Crew {
 }
 
 fn check_distinct(kind: Str, names: [Name]) {
+  claim succeeds == are_distinct(names)
+
   var seen = Set<Text>()
   for name in names {
     if not seen.add(name) { fail Mistake { message: "{kind} {name} is listed twice" } }
@@ -101,6 +158,8 @@ fn check_distinct(kind: Str, names: [Name]) {
 
 // A misspelled skill would leave calls unanswered, and make a good roster look bad.
 fn check_team(team: Team, forecast: Forecast) {
+  claim succeeds == is_valid_team(team, forecast)
+
   check_distinct("team {team.name}: skill", team.skills)
   for skill in team.skills {
     if not forecast.demand.any(line => line.skill == skill) {
@@ -110,6 +169,8 @@ fn check_team(team: Team, forecast: Forecast) {
 }
 
 fn check_roster(roster: Roster, teams: [Team], open_minutes: Int) {
+  claim succeeds == is_valid_roster(roster, teams, open_minutes)
+
   if roster.shifts.sum(shift => Int(shift.agents)) > max_agents {
     fail roster.mistake("it has more than {max_agents} agents")
   }
