@@ -8,7 +8,7 @@ const max_daily_calls = 250_000.0
 pub type Name = Text where 1 <= it.size <= 128
 
 // A length of time, or a time of day that is counted from opening.
-pub type Milliseconds = Int
+pub type Milliseconds = Int where it >= 0
 
 type IntervalMinutes = Int where 1 <= it <= 1440
 pub type ExpectedCalls = F64 where 0.0 <= it <= max_daily_calls

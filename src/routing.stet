@@ -3,7 +3,9 @@
 // A free agent takes the longest-waiting call that they have the skill for, and a new call goes to
 // the skilled agent who has been free the longest. Under those rules no caller is delayed by a
 // later one. So callers are settled one at a time in order of arrival, with no queue of events.
-import ./forecast { Caller, Milliseconds }
+import ./forecast { Caller, Milliseconds, is_in_order }
+
+part proofs/routing
 
 // Its agents take calls from `start` until just before `end`, and finish the call that they're on.
 pub data Shift { agents: Size, start: Milliseconds, end: Milliseconds }
@@ -18,17 +20,80 @@ type Agent { free_at: Milliseconds, shift_end: Milliseconds }
 // The agent at the front of a crew, who could take a call.
 type Candidate { crew: Size, agent: Agent }
 
-// Returns what becomes of each caller. They have to be in order of arrival.
+// Returns what becomes of each caller.
 pub fn serve(crews: [Crew], callers: [Caller], closing: Milliseconds) -> List<Outcome> {
+  proved require is_in_order(callers)
+
   claim result.size == callers.size
   claim every i, outcome in result { is_possible(outcome, callers[i], crews, closing) }
 
+  // Each answered call can be put down to one agent, in a way that keeps all of the rules.
+  claim any pickups: List<Pickup?> { keeps_rules(pickups, result, callers, crews) }
+
   var agents = crews.map(crew => agents_of(crew)), outcomes = List<Outcome>()
-  for caller in callers {
-    outcomes.push(serve_one(crews, edit agents, caller, closing))
+  var diary: ProofOnly<Diary> = proof_only(empty_diary(crews))
+  for at, caller in callers {
+    invariant outcomes.size == at and diary.pickups.size == at
+    invariant every i, outcome in outcomes { is_possible(outcome, callers[i], crews, closing) }
+    invariant every i, outcome in outcomes { is_pickup_of(diary.pickups[i], outcome, callers[i]) }
+    invariant diary.is_sound(crews)
+    invariant if at < callers.size { diary.matches(agents, callers[at].arrival) }
+
+    outcomes.push(serve_one(crews, edit agents, caller, closing, edit diary))
   }
 
+  prove keeps_rules(diary.pickups, outcomes, callers, crews)
   outcomes
+}
+
+// An agent is on a call from `start` until just before `end`.
+spec data Pickup { crew: Int, agent: Int, start: Int, end: Int }
+
+// An agent's number in their crew is their position in this list.
+spec fn shift_of_each_agent(shifts: [Shift]) -> [Shift] {
+  shifts.flat_map(shift => range_list(0, shift.agents).map(_ => shift))
+}
+
+spec fn keeps_rules(
+  pickups: [Pickup?],
+  outcomes: [Outcome],
+  callers: [Caller],
+  crews: [Crew],
+) -> Bool {
+  pickups.size == outcomes.size == callers.size
+    and (every i, outcome in outcomes { is_pickup_of(pickups[i], outcome, callers[i]) })
+    and are_during_shifts(pickups, crews)
+    and are_one_at_a_time(pickups)
+}
+
+spec fn is_pickup_of(pickup: Pickup?, outcome: Outcome, caller: Caller) -> Bool {
+  :answered(crew, wait) = outcome else return pickup is none
+  pickup is some(call)
+    and call.crew == crew
+    and call.start == caller.arrival + wait
+    and call.end == call.start + caller.handle_time
+}
+
+spec fn is_on_shift(crews: [Crew], crew: Int, agent: Int, time: Int) -> Bool {
+  0 <= crew < crews.size
+    and shift_of_each_agent(crews[crew].shifts).get(agent) is some(shift)
+    and shift.start <= time < shift.end
+}
+
+spec fn are_during_shifts(pickups: [Pickup?], crews: [Crew]) -> Bool {
+  every pickup in pickups {
+    if pickup is some(call) { is_on_shift(crews, call.crew, call.agent, call.start) }
+  }
+}
+
+spec fn are_one_at_a_time(pickups: [Pickup?]) -> Bool {
+  every j in 0..pickups.size {
+    every i in 0..j {
+      if pickups[i] is some(first) and pickups[j] is some(second) {
+        first.crew != second.crew or first.agent != second.agent or first.end <= second.start
+      }
+    }
+  }
 }
 
 spec fn is_possible(outcome: Outcome, caller: Caller, crews: [Crew], closing: Int) -> Bool {
@@ -46,26 +111,56 @@ fn serve_one(
   edit agents: [Heap<Agent>],
   caller: Caller,
   closing: Milliseconds,
+  edit diary: ProofOnly<Diary>,
 ) -> Outcome {
+  proved require diary.is_sound(crews) and diary.matches(agents, caller.arrival)
+
+  claim diary.is_sound(crews) and diary.matches(agents, caller.arrival)
   claim is_possible(result, caller, crews, closing)
+  claim diary.pickups.size == old diary.pickups.size + 1
+    and (old diary.pickups).is_prefix_of(diary.pickups)
+  claim is_pickup_of(diary.pickups[old diary.pickups.size], result, caller)
 
   hangs_up_at = caller.arrival + caller.patience
   if first_free(crews, edit agents, caller) is some(Candidate { crew, agent }) {
     answered_at = max(agent.free_at, caller.arrival)
     if answered_at <= hangs_up_at {
-      agents[crew].replace_first(
-        Agent { ..agent, free_at: answered_at + caller.handle_time },
-        is_ahead,
+      busy = Agent { ..agent, free_at: answered_at + caller.handle_time }
+      spec before = agents[crew].items()
+      agents[crew].replace_first(busy, is_ahead)
+      proof alike_has(before, diary.agents[crew], agent, caller.arrival)
+      proof alike_after_pickup(
+        before,
+        agents[crew].items(),
+        diary.agents[crew],
+        diary.agents[crew].find(agent) else 0,
+        busy,
+        caller.arrival,
       )
+      proof pickup_is_sound(diary, crews, crew, agent, busy, answered_at)
+      diary = proof_only(diary.with_pickup(crew, agent, busy, answered_at))
       return :answered(crew, answered_at - caller.arrival)
     }
   }
 
+  diary = proof_only(diary.with_miss())
   if hangs_up_at < closing { :hung_up } else { :still_waiting }
 }
 
 // Finds the agent with the caller's skill who is free first. A tie goes to the earlier crew.
 fn first_free(crews: [Crew], edit agents: [Heap<Agent>], caller: Caller) -> Candidate? {
+  claim every i, heap in agents {
+    are_alike(heap.items(), (old agents)[i].items(), caller.arrival)
+  }
+
+  claim if result is some(Candidate { crew, agent }) {
+    crew < crews.size
+      and crew < agents.size
+      and crews[crew].has_skill.get(caller.skill) == true
+      and agents[crew].items().first() == agent
+      and can_take_more(agent, caller.arrival)
+  }
+
   var best: Candidate? = none
   for index, crew in crews {
     if not crew.has_skill[caller.skill] { continue }
@@ -79,7 +174,13 @@ fn first_free(crews: [Crew], edit agents: [Heap<Agent>], caller: Caller) -> Cand
 
 // Returns the front agent, after dropping any whose shift ends before they could take another call.
 fn next_on_shift(edit agents: Heap<Agent>, now: Milliseconds) -> Agent? {
+  claim are_alike(agents.items(), (old agents).items(), now)
+  claim result == agents.items().first()
+  claim if result is some(agent) { can_take_more(agent, now) }
+
   loop {
+    invariant are_alike(agents.items(), (old agents).items(), now)
+
     agent = try agents.peek()
     if max(agent.free_at, now) < agent.shift_end { return agent }
     agents.pop(is_ahead)
@@ -87,8 +188,12 @@ fn next_on_shift(edit agents: Heap<Agent>, now: Milliseconds) -> Agent? {
 }
 
 fn agents_of(crew: Crew) -> Heap<Agent> {
+  claim is_permutation(result.items(), fresh_agents(crew.shifts))
+
   var agents = List<Agent>()
-  for shift in crew.shifts {
+  for at, shift in crew.shifts {
+    invariant agents == fresh_agents(crew.shifts[..at])
+
     agents.grow_by(shift.agents, Agent { free_at: shift.start, shift_end: shift.end })
   }
 

@@ -1,7 +1,7 @@
 // Runs a comparison day by day, and spends each day only on the rosters that are still too close.
 import json { Json }
 import ./evidence { Estimate, Evidence, Verdict }
-import ./forecast { Caller, minutes }
+import ./forecast { Caller, is_in_order, minutes }
 import ./plan { Plan, Staffing }
 import ./routing
 import ./tally { Tally }
@@ -75,6 +75,8 @@ fn Trial.run_day(edit self) -> Int {
 }
 
 fn play(plan: Plan, roster: Staffing, callers: [Caller]) -> Tally {
+  proved require is_in_order(callers)
+
   claim result.offered == callers.size
 
   Tally.of(
