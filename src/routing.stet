@@ -36,7 +36,12 @@ pub fn serve(crews: [Crew], callers: [Caller], closing: Milliseconds) -> List<Ou
     invariant outcomes.size == at and diary.pickups.size == at
     invariant every i, outcome in outcomes { is_possible(outcome, callers[i], crews, closing) }
     invariant every i, outcome in outcomes { is_pickup_of(diary.pickups[i], outcome, callers[i]) }
-    invariant diary.is_sound(crews)
+    invariant every i, outcome in outcomes {
+      waits_only_for(diary.pickups[..i], outcome, callers[i], crews)
+    }
+
+    invariant diary.is_sound(crews) and are_heaps(agents)
+    invariant if at < callers.size { diary.has_no_gaps(crews, callers[at].arrival) }
     invariant if at < callers.size { diary.matches(agents, callers[at].arrival) }
 
     outcomes.push(serve_one(crews, edit agents, caller, closing, edit diary))
@@ -64,6 +69,7 @@ spec fn keeps_rules(
     and (every i, outcome in outcomes { is_pickup_of(pickups[i], outcome, callers[i]) })
     and are_during_shifts(pickups, crews)
     and are_one_at_a_time(pickups)
+    and every i, outcome in outcomes { waits_only_for(pickups[..i], outcome, callers[i], crews) }
 }
 
 spec fn is_pickup_of(pickup: Pickup?, outcome: Outcome, caller: Caller) -> Bool {
@@ -96,6 +102,39 @@ spec fn are_one_at_a_time(pickups: [Pickup?]) -> Bool {
   }
 }
 
+// For as long as a caller is left unanswered, each agent who has the skill and is on shift is busy
+// with an earlier caller. So nobody waits or hangs up beside an idle agent, or is passed over.
+spec fn waits_only_for(
+  earlier: [Pickup?],
+  outcome: Outcome,
+  caller: Caller,
+  crews: [Crew],
+) -> Bool {
+  every crew: Int, agent: Int, time: Int {
+    if is_unanswered(outcome, caller, time)
+        and is_on_shift(crews, crew, agent, time)
+        and crews[crew].has_skill.get(caller.skill) == true {
+      is_on_call(earlier, crew, agent, time)
+    }
+  }
+}
+
+spec fn is_unanswered(outcome: Outcome, caller: Caller, time: Int) -> Bool {
+  match outcome {
+    :answered(_, wait) => caller.arrival <= time < caller.arrival + wait
+    :hung_up | :still_waiting => caller.arrival <= time <= caller.arrival + caller.patience
+  }
+}
+
+spec fn is_on_call(pickups: [Pickup?], crew: Int, agent: Int, time: Int) -> Bool {
+  any pickup in pickups {
+    pickup is some(call)
+      and call.crew == crew
+      and call.agent == agent
+      and call.start <= time < call.end
+  }
+}
+
 spec fn is_possible(outcome: Outcome, caller: Caller, crews: [Crew], closing: Int) -> Bool {
   match outcome {
     :answered(crew, wait) => crew < crews.size
@@ -106,6 +145,7 @@ spec fn is_possible(outcome: Outcome, caller: Caller, crews: [Crew], closing: In
   }
 }
 
+// `diary` is only for the proof, and is never worked out.
 fn serve_one(
   crews: [Crew],
   edit agents: [Heap<Agent>],
@@ -114,12 +154,17 @@ fn serve_one(
   edit diary: ProofOnly<Diary>,
 ) -> Outcome {
   proved require diary.is_sound(crews) and diary.matches(agents, caller.arrival)
+  proved require are_heaps(agents) and diary.has_no_gaps(crews, caller.arrival)
 
   claim diary.is_sound(crews) and diary.matches(agents, caller.arrival)
+  claim are_heaps(agents) and diary.has_no_gaps(crews, caller.arrival)
   claim is_possible(result, caller, crews, closing)
   claim diary.pickups.size == old diary.pickups.size + 1
     and (old diary.pickups).is_prefix_of(diary.pickups)
   claim is_pickup_of(diary.pickups[old diary.pickups.size], result, caller)
+  claim waits_only_for(old diary.pickups, result, caller, crews) by {
+    all_are_busy(old diary, old agents, result, caller, crews)
+  }
 
   hangs_up_at = caller.arrival + caller.patience
   if first_free(crews, edit agents, caller) is some(Candidate { crew, agent }) {
@@ -137,6 +182,7 @@ fn serve_one(
         busy,
         caller.arrival,
       )
+      proof pickup_leaves_no_gap(diary, crews, crew, agent, busy, caller.arrival)
       proof pickup_is_sound(diary, crews, crew, agent, busy, answered_at)
       diary = proof_only(diary.with_pickup(crew, agent, busy, answered_at))
       return :answered(crew, answered_at - caller.arrival)
@@ -149,6 +195,15 @@ fn serve_one(
 
 // Finds the agent with the caller's skill who is free first. A tie goes to the earlier crew.
 fn first_free(crews: [Crew], edit agents: [Heap<Agent>], caller: Caller) -> Candidate? {
+  proved require are_heaps(agents) and agents.size == crews.size
+
+  claim are_heaps(agents)
+  claim every i, crew in crews {
+    if crew.has_skill.get(caller.skill) == true {
+      is_first_of(result, (old agents)[i].items(), caller.arrival)
+    }
+  }
+
   claim every i, heap in agents {
     are_alike(heap.items(), (old agents)[i].items(), caller.arrival)
   }
@@ -163,6 +218,18 @@ fn first_free(crews: [Crew], edit agents: [Heap<Agent>], caller: Caller) -> Cand
 
   var best: Candidate? = none
   for index, crew in crews {
+    invariant are_heaps(agents)
+    invariant every i, heap in agents {
+      are_alike(heap.items(), (old agents)[i].items(), caller.arrival)
+    }
+
+    invariant every i in index..agents.size { identical(agents[i], (old agents)[i]) }
+    invariant every i in 0..index {
+      if crews[i].has_skill.get(caller.skill) == true {
+        is_first_of(best, (old agents)[i].items(), caller.arrival)
+      }
+    }
+
     if not crew.has_skill[caller.skill] { continue }
     agent = next_on_shift(edit agents[index], caller.arrival) else continue
     if best is some(other) and other.agent.free_at <= agent.free_at { continue }
@@ -174,11 +241,21 @@ fn first_free(crews: [Crew], edit agents: [Heap<Agent>], caller: Caller) -> Cand
 
 // Returns the front agent, after dropping any whose shift ends before they could take another call.
 fn next_on_shift(edit agents: Heap<Agent>, now: Milliseconds) -> Agent? {
+  proved require is_heap(agents.items(), is_ahead)
+
+  claim is_heap(agents.items(), is_ahead)
+  claim every other in (old agents).items() {
+    if can_take_more(other, now) { result is some(agent) and agent.free_at <= other.free_at }
+  } by {
+    front_is_first((old agents).items(), agents.items(), now)
+  }
+
   claim are_alike(agents.items(), (old agents).items(), now)
   claim result == agents.items().first()
   claim if result is some(agent) { can_take_more(agent, now) }
 
   loop {
+    invariant is_heap(agents.items(), is_ahead)
     invariant are_alike(agents.items(), (old agents).items(), now)
 
     agent = try agents.peek()
@@ -189,6 +266,7 @@ fn next_on_shift(edit agents: Heap<Agent>, now: Milliseconds) -> Agent? {
 
 fn agents_of(crew: Crew) -> Heap<Agent> {
   claim is_permutation(result.items(), fresh_agents(crew.shifts))
+  claim is_heap(result.items(), is_ahead)
 
   var agents = List<Agent>()
   for at, shift in crew.shifts {

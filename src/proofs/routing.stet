@@ -68,6 +68,82 @@ spec fn Diary.is_free_only_after(self, pickup: Pickup) -> Bool {
     and pickup.end <= @agents[pickup.crew][pickup.agent].free_at
 }
 
+spec fn are_heaps(heaps: [Heap<Agent>]) -> Bool {
+  every heap in heaps { is_heap(heap.items(), is_ahead) }
+}
+
+// From `now` on, an agent who is on shift is on one call or another until their `free_at`.
+spec fn Diary.has_no_gaps(self, crews: [Crew], now: Int) -> Bool {
+  every crew, members in @agents {
+    every number, agent in members {
+      every time in now..agent.free_at {
+        if is_on_shift(crews, crew, number, time) { is_on_call(@pickups, crew, number, time) }
+      }
+    }
+  }
+}
+
+spec fn is_first_of(best: Candidate?, agents: [Agent], now: Int) -> Bool {
+  every other in agents {
+    if can_take_more(other, now) { best is some(first) and first.agent.free_at <= other.free_at }
+  }
+}
+
+proof fn front_is_first(before: [Agent], after: [Agent], now: Int) {
+  require are_alike(after, before, now), is_heap(after, is_ahead)
+
+  claim every other in before {
+    if can_take_more(other, now) { after.size > 0 and after[0].free_at <= other.free_at }
+  } by {
+    alike_has(after, before, other, now)
+  }
+
+  heap_root_is_minimum(after, is_ahead)
+}
+
+proof fn all_are_busy(
+  diary: Diary,
+  heaps: [Heap<Agent>],
+  outcome: Outcome,
+  caller: Caller,
+  crews: [Crew],
+) {
+  require diary.is_sound(crews), diary.matches(heaps, caller.arrival)
+  require diary.has_no_gaps(crews, caller.arrival)
+  require every i, crew in crews {
+    every other in heaps[i].items() {
+      if crew.has_skill.get(caller.skill) == true and can_take_more(other, caller.arrival) {
+        not is_unanswered(outcome, caller, max(other.free_at, caller.arrival))
+      }
+    }
+  }
+
+  claim waits_only_for(diary.pickups, outcome, caller, crews)
+
+  prove every crew: Int, agent: Int, time: Int {
+    if is_unanswered(outcome, caller, time)
+        and is_on_shift(crews, crew, agent, time)
+        and crews[crew].has_skill.get(caller.skill) == true {
+      time < diary.agents[crew][agent].free_at
+    }
+  } by {
+    alike_has(heaps[crew].items(), diary.agents[crew], diary.agents[crew][agent], caller.arrival)
+  }
+}
+
+proof fn pickup_leaves_no_gap(
+  diary: Diary,
+  crews: [Crew],
+  crew: Int,
+  agent: Agent,
+  busy: Agent,
+  now: Int,
+) {
+  require diary.has_no_gaps(crews, now)
+
+  claim diary.with_pickup(crew, agent, busy, max(agent.free_at, now)).has_no_gaps(crews, now)
+}
+
 proof fn pickup_is_sound(
   diary: Diary,
   crews: [Crew],
