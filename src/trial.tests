@@ -30,6 +30,15 @@ test "a trial ends on the day of its last verdict" {
   expect trial.standings()[0].calls.answered == 0
 }
 
+test "the least effort runs one day, and a trial that is over stays as it is" {
+  var trial = Trial(Plan(Comparison { ..help_desk([3]), max_days: 3 }))
+  for days in [1, 2, 3, 3] {
+    trial = trial.advanced(1)
+    expect trial.days == days and trial.standings()[0].days == days
+    expect trial.is_over() == (days == 3)
+  }
+}
+
 test "a roster's result doesn't depend on its rivals or on the pauses" (seed: Int) {
   together = finished(Comparison { ..help_desk([1, 3, 9]), seed, max_days: 40 }).standings()
   alone = finished(Comparison { ..help_desk([3]), seed, max_days: 40 }, effort: 1).standings()
