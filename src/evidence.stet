@@ -24,7 +24,11 @@ pub type Evidence {
   products: Int = 0,
 }
 
-pub fn Evidence.new() -> Evidence { Evidence {} }
+pub fn Evidence.new() -> Evidence {
+  claim result.days == 0 and result.total.offered == 0
+
+  Evidence {}
+}
 
 pub fn Evidence.with_day(self, day: Tally) -> Evidence {
   claim result.days == @days + 1
@@ -55,6 +59,11 @@ pub fn Evidence.verdict(self, target: Target) -> Verdict {
 pub fn Evidence.estimate(self) -> Estimate? {
   claim (result is none) == (@total.offered == 0)
   claim if result is some(range) { 0 <= range.low <= range.share <= range.high <= 1 }
+
+  // The share is of all callers, to the nearest ten-thousandth.
+  claim if result is some(range) {
+    2 * (range.share.units * @total.offered - 10_000 * @total.on_time).abs() <= @total.offered
+  }
 
   if @total.offered == 0 { return none }
   Estimate {

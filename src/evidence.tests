@@ -34,6 +34,35 @@ test "a range matches one that was worked out by hand" {
   expect evidence.estimate() == Estimate { share: 0.8, low: 0.7437, high: 0.8388 }
 }
 
+// Works from a list of the days, where the real code has only running sums.
+fn plain_margin(days: [Tally], share: F64, toward: F64) -> F64 {
+  count = F64(days.size)
+  offered = F64(days.sum(each => each.offered))
+  misses = days.sum(each => (F64(each.on_time) - share * F64(each.offered)).powi(2))
+  imagined = 2.0 * ((share - toward) * max(offered / count, 1.0)).powi(2)
+  ((misses + imagined) * (1.0 + 30.0 / count) * ((1.0 + count / 30.0) * 10_000.0).ln()).sqrt()
+    / offered
+}
+
+test "a range over days of different sizes matches a plain sum" (seed: Int) {
+  busiest = each(1, 10, 200)
+  var rng = random.new(seed), days: List<Tally> = [day(1, 1)]
+  for _ in 0..rng.below(300) {
+    offered = rng.below(busiest + 1)
+    days.push(day(rng.below(offered + 1), offered))
+  }
+
+  var evidence = Evidence.new()
+  for tally in days { evidence = evidence.with_day(tally) }
+
+  range = evidence.estimate() else panic("somebody has called")
+  share = F64(days.sum(tally => tally.on_time)) / F64(days.sum(tally => tally.offered))
+
+  // The share and the margin are each rounded outward to four places.
+  expect -1e-9 < max(share - plain_margin(days, share, 0.0), 0.0) - F64(range.low) < 0.0002
+  expect -1e-9 < F64(range.high) - min(share + plain_margin(days, share, 1.0), 1.0) < 0.0002
+}
+
 test "the closer a roster is to the target, the longer it takes to judge" {
   (far, far_days) = judge(0.8, _ => day(95, 100))
   (near, near_days) = judge(0.8, _ => day(82, 100))

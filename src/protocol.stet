@@ -26,8 +26,12 @@ pub data Problem { id: Text? = none, code: Code, message: Text }
 pub type Code = bad_line | invalid | id_in_use | not_running | busy | full | idle | shutdown
 
 pub fn Report.of(id: Str, trial: Trial) -> Report {
+  claim result.id == id
   claim result.days == trial.days and result.rosters == trial.standings()
   claim (result.status is :running) == not trial.is_over()
+  claim result.status is :running | :settled | :out_of_days
+  claim (result.status is :settled)
+    == every roster in result.rosters { roster.verdict is not :too_close }
 
   Report { id, status: status_of(trial), days: trial.days, rosters: trial.standings() }
 }
