@@ -45,6 +45,20 @@ test "an id is in use until its last report is sent" {
   expect calls.take_unsent().map(each => each.days) == [0]
 }
 
+test "a shutdown ends the running calls, and leaves an ended one its own report" {
+  var calls = Calls()
+  first = calls.start("a")
+  second = calls.start("b")
+  calls.update(second.ticket, report("b", :running, 2))
+  _ = calls.take_unsent()
+
+  calls.update(first.ticket, report("a", :settled, 1))
+  calls.cancel("a")
+  calls.stop_all(:shutdown)
+  expect calls.take_unsent() == [report("a", :settled, 1), report("b", :shutdown, 2)]
+  expect calls.is_empty() and calls.take_unsent() == []
+}
+
 test "a connection's calls are limited" {
   var calls = Calls()
   for n in 0..64 { calls.add("{n}", new_trial()) }
