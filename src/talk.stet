@@ -7,7 +7,7 @@ import server/config
 import server/listener
 import ./calls { Calls }
 import ./plan { Plan }
-import ./protocol { Problem, Reply, Submission, max_line_size }
+import ./protocol { Problem, Reply, Report, Submission, max_line_size }
 import ./trial { Trial }
 import ./workers { OpenCalls }
 
@@ -21,6 +21,9 @@ pub const options: listener.Options = listener.Options {
 }
 
 pub fn handle_connection(edit connection: listener.Connection) {
+  // A report that was taken anywhere else might never be sent.
+  claim never uses Calls.take_unsent except [send_reports]
+
   changed = tasks.Notify.new()
   with OpenCalls = shared_state.new(Calls()) {
     tasks.cancel_when(() => serve(edit connection, changed), () => workers.run(changed))
@@ -100,11 +103,23 @@ fn start(submission: Submission, changed: tasks.Notify) {
 }
 
 fn send_reports(edit connection: listener.Connection) {
-  for report in shared_state.change(OpenCalls, (calls, _) => calls.take_unsent()) {
-    connection.send(Reply.result(report).line())
+  claim if succeeds {
+    last take_reports returned reports and listener.Connection.send.calls.size == reports.size
   }
 
+  claim before listener.Connection.send(_, line) {
+    last take_reports returned reports
+      and reports.get(listener.Connection.send.calls.size) is some(report)
+      and line == Reply.result(report).line().bytes
+  }
+
+  for report in take_reports() { connection.send(Reply.result(report).line()) }
+
   connection.mark_idle()
+}
+
+fn take_reports() -> List<Report> {
+  shared_state.change(OpenCalls, (calls, _) => calls.take_unsent())
 }
 
 fn has_open_calls() -> Bool { shared_state.read(OpenCalls, calls => not calls.is_empty()) }
