@@ -3,11 +3,12 @@
 import format
 import json
 import tasks
-import server/scenarios { checkpoint, send_sigterm, wait, write_bytes }
+import server/scenarios { checkpoint, send_sigterm, wait, write_bytes, write_bytes_until }
 import ./forecast { Demand, ExpectedCalls, Forecast }
-import ./plan { Comparison }
+import ./plan { Comparison, Plan }
 import ./protocol { Reply, Report, Request, Submission }
 import ./samples { help_desk }
+import ./trial { Standing, Trial }
 
 fn with_server(scenario: fn()) {
   scenarios.run(main, settings: ["--listen", "127.0.0.1:8090"], scenario)
@@ -150,6 +151,118 @@ test "a cancel ends one comparison with its results so far, and frees its id" wi
 
     expect send("a", [cancel])[0].contains(`"code":"not_running"`)
     expect outcome("long", send("a", [compare("long", help_desk([1]))])).status is :settled
+  })
+}
+
+// With only two ids, steps often name the same one.
+type Id = x | y
+type Step = compare(Id) | cancel(Id) | pause
+type Steps = List<Step> where it.size <= 12
+
+// Each step's comparison has its own seed, and a roster whose name tells its reports apart.
+fn comparison_of_step(at: Size) -> Comparison {
+  var comparison = Comparison { ..help_desk([at % 4]), seed: at, max_days: 20 }
+  comparison.rosters[0].name = "step-{at}."
+  comparison
+}
+
+fn standings_after(days: Size, comparison: Comparison) -> List<Standing> {
+  var trial = Trial(Plan(comparison))
+  for _ in 0..days { trial = trial.advanced(1) }
+  trial.standings()
+}
+
+// Sends the requests between pauses in one write, and returns all the replies.
+fn take_steps(steps: [Step]) -> List<Text> {
+  var requests = List<Text>(), replies = List<Text>()
+  for at, step in steps {
+    match step {
+      :compare(id) => requests.push(compare(id.name, comparison_of_step(at)))
+      :cancel(id) => requests.push(cancel.replace("long", id.name))
+      :pause => replies.append(send("a", replace(edit requests, [])))
+    }
+  }
+
+  replies + send("a", requests)
+}
+
+fn expect_one_ending_each(steps: [Step], replies: [Text]) {
+  var refused = 0
+  for at, step in steps {
+    :compare(id) = step else continue
+    own = replies.filter(line => line.contains("step-{at}."))
+    if own.is_empty() {
+      // Only a comparison that nothing has ended can hold the id.
+      expect steps[..at].last_where(
+        other => other is :pause or other == step or other == :cancel(id)
+      ) == step
+      refused += 1
+      continue
+    }
+
+    last = outcome(id.name, own)
+    expect last.rosters == standings_after(last.days, comparison_of_step(at))
+    expect last.status is :settled | :out_of_days
+      or (last.status is :canceled and steps[at..].has(:cancel(id)))
+  }
+
+  expect replies.count(line => line.contains(`"code":"id_in_use"`)) == refused
+}
+
+test "each comparison is refused or ends once, however ids are canceled and reused" (steps: Steps)
+    with scenarios {
+  with_server(() => expect_one_ending_each(steps, take_steps(steps)))
+}
+
+test "a cancel that races with a comparison's end leaves the id's next one alone" with scenarios {
+  steps: List<Step> = [:compare(:x), :cancel(:x), :compare(:x)]
+  with_server(() => expect_one_ending_each(steps, simulate(only: [], () => take_steps(steps))))
+}
+
+const backlog_ids = List.filled_by(40, n => "{n}")
+
+// Starts comparisons whose replies are more than the network holds, and reads none of them.
+fn build_backlog() {
+  comparison = Comparison { ..help_desk(List.filled_by(32, n => n)), max_days: 1 }
+  requests = backlog_ids.map(id => "{compare(id, comparison)}\n").join("")
+  expect write_bytes_until("a", requests, 0s, _ => true).bytes().is_empty()
+}
+
+fn read_backlog() -> List<Text> {
+  write_bytes_until("a", "", 5s, _ => false).bytes().utf8_lossy().lines().map(line => "{line}")
+}
+
+test "a client that is slow to read still gets each last result" with scenarios {
+  with_server(() => {
+    build_backlog()
+    wait(55s)
+    lines = read_backlog()
+    for id in backlog_ids { expect outcome(id, lines).status is :out_of_days }
+  })
+}
+
+test "a client that reads nothing for a minute is dropped" with scenarios {
+  with_server(() => {
+    build_backlog()
+    wait(65s)
+    expect read_backlog().count(line => line.contains("out_of_days")) < backlog_ids.size
+  })
+}
+
+test "a shutdown loses no result that is backed up" with scenarios {
+  with_server(() => {
+    build_backlog()
+    wait(1s)
+    (_, lines) = tasks.all(
+      () => send_sigterm(),
+      () => {
+        wait(500ms)
+        read_backlog()
+      },
+    )
+
+    for id in backlog_ids { expect outcome(id, lines).status is :out_of_days }
+    expect lines[lines.size - 1].contains(`"code":"shutdown"`)
   })
 }
 
