@@ -1,8 +1,10 @@
 #!/usr/bin/env python3
 """Ends comparisons while they're at work, which a simulated clock can't do."""
+import collections
 import socket
+import time
 
-from support.harness import ENDLESS, QUICK, Client, help_desk, server
+from support.harness import ENDLESS, QUICK, Client, becomes_idle, help_desk, server
 
 with server() as process:
     # A quick comparison overtakes a long one, and only its own connection can cancel that.
@@ -47,3 +49,43 @@ with server(STET_MEMORY="16M"):
     assert client.next_ending()["status"] == "failed"
     client.send("compare", "quick", **QUICK)
     assert client.next_ending() == quick
+
+# A full connection's comparisons each end once, when cancels and a shutdown race with their work.
+with server() as process:
+    client = Client()
+    for n in range(64):
+        client.send("compare", str(n), **ENDLESS)
+    time.sleep(1)
+    for n in range(0, 64, 2):
+        client.send("cancel", str(n))
+    client.send("ping", "all read")
+    replies = []
+    while (reply := client.receive())["type"] != "pong":
+        replies.append(reply)
+    process.terminate()
+    while (reply := client.receive())["type"] == "result":
+        replies.append(reply)
+    assert reply["code"] == "shutdown" and client.lines.read() == b""
+    client.close()
+    process.wait(timeout=10)
+
+    statuses = collections.defaultdict(list)
+    for reply in replies:
+        statuses[reply["id"]].append(reply["status"])
+    for n in range(64):
+        *progress, last = statuses[str(n)]
+        assert set(progress) == {"running"}, (n, progress)
+        assert last == ("shutdown" if n % 2 else "canceled"), (n, last)
+
+# The work itself stops when its comparison is canceled, or its connection ends.
+with server() as process:
+    for leave in [
+        lambda client: client.send("cancel", "long"),
+        lambda client: client.socket.sendall(b"not a request\n"),
+        lambda client: client.close(),
+    ]:
+        client = Client()
+        client.send("compare", "long", **ENDLESS)
+        client.wait_for_progress()
+        leave(client)
+        assert becomes_idle(process)

@@ -4,6 +4,7 @@ import json
 import os
 import socket
 import subprocess
+import time
 
 PORT = int(os.environ["PORT"])
 
@@ -19,6 +20,22 @@ def server(**settings):
         assert process.wait(timeout=10) == 0
     finally:
         process.kill()
+
+
+def processor_ticks(process):
+    with open(f"/proc/{process.pid}/stat") as stat:
+        user, system = stat.read().rpartition(")")[2].split()[11:13]
+    return int(user) + int(system)
+
+
+def becomes_idle(process):
+    """Waits up to ten seconds for the server to stop computing."""
+    for _ in range(20):
+        before = processor_ticks(process)
+        time.sleep(0.5)
+        if processor_ticks(process) - before <= 1:
+            return True
+    return False
 
 
 class Client:
