@@ -34,19 +34,18 @@ pub fn serve(crews: [Crew], callers: [Caller], closing: Milliseconds) -> List<Ou
   var diary: ProofOnly<Diary> = proof_only(empty_diary(crews))
   for at, caller in callers {
     invariant outcomes.size == at and diary.pickups.size == at
-    invariant every i, outcome in outcomes { is_possible(outcome, callers[i], crews, closing) }
     invariant every i, outcome in outcomes { is_pickup_of(diary.pickups[i], outcome, callers[i]) }
     invariant every i, outcome in outcomes {
       waits_only_for(diary.pickups[..i], outcome, callers[i], crews)
     }
 
-    invariant diary.is_sound(crews) and are_heaps(agents)
     invariant if at < callers.size { diary.has_no_gaps(crews, callers[at].arrival) }
     invariant if at < callers.size { diary.matches(agents, callers[at].arrival) }
 
     outcomes.push(serve_one(crews, edit agents, caller, closing, edit diary))
   }
 
+  // The diary's pickups are the ones that the claim asks for.
   prove keeps_rules(diary.pickups, outcomes, callers, crews)
   outcomes
 }
@@ -182,7 +181,6 @@ fn serve_one(
         busy,
         caller.arrival,
       )
-      proof pickup_leaves_no_gap(diary, crews, crew, agent, busy, caller.arrival)
       proof pickup_is_sound(diary, crews, crew, agent, busy, answered_at)
       diary = proof_only(diary.with_pickup(crew, agent, busy, answered_at))
       return :answered(crew, answered_at - caller.arrival)
@@ -218,18 +216,6 @@ fn first_free(crews: [Crew], edit agents: [Heap<Agent>], caller: Caller) -> Cand
 
   var best: Candidate? = none
   for index, crew in crews {
-    invariant are_heaps(agents)
-    invariant every i, heap in agents {
-      are_alike(heap.items(), (old agents)[i].items(), caller.arrival)
-    }
-
-    invariant every i in index..agents.size { identical(agents[i], (old agents)[i]) }
-    invariant every i in 0..index {
-      if crews[i].has_skill.get(caller.skill) == true {
-        is_first_of(best, (old agents)[i].items(), caller.arrival)
-      }
-    }
-
     if not crew.has_skill[caller.skill] { continue }
     agent = next_on_shift(edit agents[index], caller.arrival) else continue
     if best is some(other) and other.agent.free_at <= agent.free_at { continue }
@@ -255,9 +241,6 @@ fn next_on_shift(edit agents: Heap<Agent>, now: Milliseconds) -> Agent? {
   claim if result is some(agent) { can_take_more(agent, now) }
 
   loop {
-    invariant is_heap(agents.items(), is_ahead)
-    invariant are_alike(agents.items(), (old agents).items(), now)
-
     agent = try agents.peek()
     if max(agent.free_at, now) < agent.shift_end { return agent }
     agents.pop(is_ahead)

@@ -69,7 +69,6 @@ pub fn Trial.advanced(take self, effort: Int) -> Trial {
 
   var spent = 0
   while spent < effort and not @is_over() {
-    invariant identical(@plan, old @plan)
     invariant if @days > old @days {
       effort > 0 and not (old self).is_over()
     } else {

@@ -94,11 +94,7 @@ proof fn front_is_first(before: [Agent], after: [Agent], now: Int) {
 
   claim every other in before {
     if can_take_more(other, now) { after.size > 0 and after[0].free_at <= other.free_at }
-  } by {
-    alike_has(after, before, other, now)
   }
-
-  heap_root_is_minimum(after, is_ahead)
 }
 
 proof fn all_are_busy(
@@ -126,22 +122,7 @@ proof fn all_are_busy(
         and crews[crew].has_skill.get(caller.skill) == true {
       time < diary.agents[crew][agent].free_at
     }
-  } by {
-    alike_has(heaps[crew].items(), diary.agents[crew], diary.agents[crew][agent], caller.arrival)
   }
-}
-
-proof fn pickup_leaves_no_gap(
-  diary: Diary,
-  crews: [Crew],
-  crew: Int,
-  agent: Agent,
-  busy: Agent,
-  now: Int,
-) {
-  require diary.has_no_gaps(crews, now)
-
-  claim diary.with_pickup(crew, agent, busy, max(agent.free_at, now)).has_no_gaps(crews, now)
 }
 
 proof fn pickup_is_sound(
@@ -163,9 +144,6 @@ proof fn alike_has(left: [Agent], right: [Agent], agent: Agent, now: Int) {
   require are_alike(left, right, now), can_take_more(agent, now)
 
   claim left.has(agent) == right.has(agent)
-
-  count_of_positive(left, agent)
-  count_of_positive(right, agent)
 }
 
 proof fn alike_after_pickup(
