@@ -72,3 +72,23 @@ test "a steady day agrees with queueing theory" {
   expect (F64(calls.on_time) / F64(calls.offered) - 0.5830).abs() < 0.007
   expect (F64(calls.hung_up) / F64(calls.offered) - 0.0834).abs() < 0.002
 }
+
+// There are agents to spare, but they all leave after 57 of the 60 minutes, so the share is exactly
+// 95%.
+test "a quiet line that is exactly on target gets a verdict for at most 1 seed in 100" {
+  var comparison = help_desk([9])
+  comparison.rosters[0].shifts[0].end_minute = 57
+  comparison.target.share = 0.95
+  comparison.max_days = 500
+  comparison.forecast = Forecast {
+    interval_minutes: 60,
+    demand: [Demand { ..comparison.forecast.demand[0], calls: [1.0] }],
+  }
+
+  var verdicts = 0
+  for seed in 0..2000 {
+    if finished(Comparison { ..comparison, seed }).is_settled() { verdicts += 1 }
+  }
+
+  expect verdicts <= 20
+}
