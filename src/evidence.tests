@@ -90,3 +90,35 @@ test "a roster exactly on target gets a verdict in at most 1 run of 100" {
 
   expect verdicts <= 4
 }
+
+// Returns whether the range leaves out `share` on any of 500 days.
+fn ever_misses(share: Target, next_day: fn() -> Tally) -> Bool {
+  var evidence = Evidence.new()
+  for _ in 0..500 {
+    evidence = evidence.with_day(next_day())
+    if evidence.estimate() is some(range) and not (range.low <= share <= range.high) { return true }
+  }
+
+  false
+}
+
+// Each day's callers are all on time or all late, as when one long call can tie up the only agent.
+// No days with the same share are further apart than those.
+test "a range holds the true share in 99 runs of 100, however quiet or uneven the days are" {
+  set_time_limit(120s)
+  share: Target = each(0.05, 0.5, 0.8, 0.95, 0.98)
+  sizes: List<Size> = each([1], [10], [0, 0, 0, 1], [0, 0, 1, 1, 3], [2, 2, 20])
+  good = sizes.map(size => day(size, size))
+  bad = sizes.map(size => day(0, size))
+  var rng = random.new(1), misses = 0
+  for _ in 0..2000 {
+    has_missed = ever_misses(share, () => {
+      at = rng.below(sizes.size)
+      if rng.chance(F64(share)) { good[at] } else { bad[at] }
+    })
+
+    if has_missed { misses += 1 }
+  }
+
+  expect misses <= 20
+}
