@@ -11,13 +11,13 @@ Then, in another terminal, compare the three rosters in [examples/morning.json](
 
     python3 examples/ask.py 9000 examples/morning.json
 
-`lean` is found to be below the target after 16 days and `generous` above it after 37, while `peak cover` takes 223. The last reply is one line, shown here with only its first roster:
+`lean` is found to be below the target after 20 days and `generous` above it after 50, while `peak cover` takes 318. The last reply is one line, shown here with only its first roster:
 
 ```json
-{"type":"result","id":"acme","status":"settled","days":223,"rosters":[
-  {"name":"lean","verdict":"below","days":16,
-   "on_time":{"share":0.5702,"low":0.2932,"high":0.7855},
-   "calls":{"offered":7692,"answered":6232,"on_time":4386,"hung_up":1452,"still_waiting":8}}]}
+{"type":"result","id":"acme","status":"settled","days":318,"rosters":[
+  {"name":"lean","verdict":"below","days":20,
+   "on_time":{"share":0.5623,"low":0.2750,"high":0.7909},
+   "calls":{"offered":9594,"answered":7713,"on_time":5395,"hung_up":1868,"still_waiting":13}}]}
 ```
 
 The server saves nothing, and has no sign-in or TLS, so keep it on a network that you trust.
@@ -73,7 +73,7 @@ Each item says what's proved, and then where that proof stops.
 - **The same callers.** Each day gives the same callers, in order of arrival, to every roster that is still too close, and leaves the others as they were. However the work is split into turns, a roster's numbers are those that it would get alone. That the callers follow the seed, and each skill's rate, handle time and patience, is only tested.
 - **Counting.** Every caller gets one outcome and is counted under it, using your closing time and `within_seconds`. So answered, hung up and still waiting add up to the calls offered. The share is on-time calls out of all calls, to four places.
 - **Agents.** A call is only answered by a team that you gave its skill, and before the caller's patience runs out. The answered calls can be shared among each team's agents so that all of these hold at once: nobody takes two calls at a time or picks one up outside their shift, and a caller only waits or hangs up while every skilled agent on shift is busy with an earlier caller. Which of several free agents gets a call is only tested, against a tick-by-tick model. Whole days are tested against queueing theory.
-- **Verdicts.** A roster is `above` or `below` exactly when its range clears the target, and never when its counted share says otherwise. No roster misses a day unless it has its verdict, and no day is run after the last verdict or past `max_days`. That the range is wide enough is only tested. The 99% is an approximation, and is for each roster separately. In the tests, a roster that is exactly on target gets a verdict in at most 1 run of 100.
+- **Verdicts.** A roster is `above` or `below` exactly when its range clears the target, and never when its counted share says otherwise. No roster misses a day unless it has its verdict, and no day is run after the last verdict or past `max_days`. That the range is wide enough is only tested. The 99% is an approximation, and is for each roster separately. In the tests, which include quiet lines and all-or-nothing days, a range misses the true share in at most 1 run of 100.
 - **Reports.** Each is made with the comparison's days, and with each roster's own days, counts, range and verdict. It's made `settled` exactly when every roster has a verdict. Writing it as JSON is only tested.
 - **Ending once.** In a connection's table of comparisons, no two share an id. Progress, a cancel or a failure changes only the one that it names, and a shutdown ends all that are running. One that is stopped keeps its results, and nothing changes a last result. A comparison leaves the table only when its last result is taken for sending, which happens once. Each result that is taken is passed to the connection once, unless sending fails. That the server's tasks take those steps, so that the last result does arrive and the work stops, is only tested: with concurrent clients, reused ids, slow readers, cancels and shutdowns.
 

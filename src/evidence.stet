@@ -2,8 +2,12 @@
 import json { Json }
 import ./tally { Tally }
 
-// The chance that a roster's range ever misses its true share, however many days it runs for.
-const error_rate = 0.01
+// The chance that a roster's range would ever miss its true share, however many days it ran for, if
+// its days were normally distributed. Lopsided days miss more often, so this is well under the 1%
+// that is promised.
+const error_rate = 0.002
+
+const imagined_days = 3.0
 
 // A larger number widens the ranges of the first days, and narrows the later ones.
 const tuning_days = 30.0
@@ -83,12 +87,13 @@ type Margin = Fraction where it >= 0
 //
 // The samples are whole days, because callers on one day delay each other. A short run may have met
 // none of a roster's rare extreme days, and so look steadier than it is. To allow for that, the
-// spread includes two imagined days whose share is `toward`.
+// spread includes some imagined days whose share is `toward`. Busy days sway the share most, so
+// each is as busy as the average caller's day.
 fn Evidence.margin(self, toward: F64) -> Margin {
   offered = F64(@total.offered)
   share = F64(@total.on_time) / offered
-  imagined_miss = (share - toward) * max(offered / F64(@days), 1.0)
-  standard_error = (@squared_misses(share) + 2.0 * imagined_miss.powi(2)).sqrt() / offered
+  imagined_miss = (share - toward) * F64(@offered_squares) / offered
+  standard_error = (@squared_misses(share) + imagined_days * imagined_miss.powi(2)).sqrt() / offered
   Fraction.from_float(standard_errors_needed(@days) * standard_error, :up)
     else panic("a margin is finite once somebody has called")
 }

@@ -23,15 +23,15 @@ test "days with no callers give no share and no verdict" {
   expect judge(0.8, _ => day(0, 0)) == (:too_close, 1000)
 }
 
-// The misses' squares add up to 100 * 10^2, and 100 days need 3.7255 standard errors. So the
-// margins are 3.7255 * sqrt(10000 + 2 * 80^2) / 10000 and 3.7255 * sqrt(10000 + 2 * 20^2) / 10000.
+// The misses' squares add up to 100 * 10^2, and 100 days need 4.2502 standard errors. So the
+// margins are 4.2502 * sqrt(10000 + 3 * 80^2) / 10000 and 4.2502 * sqrt(10000 + 3 * 20^2) / 10000.
 test "a range matches one that was worked out by hand" {
   var evidence = Evidence.new()
   for _ in 0..50 {
     evidence = evidence.with_day(day(70, 100)).with_day(day(90, 100))
   }
 
-  expect evidence.estimate() == Estimate { share: 0.8, low: 0.7437, high: 0.8388 }
+  expect evidence.estimate() == Estimate { share: 0.8, low: 0.7273, high: 0.8450 }
 }
 
 // Works from a list of the days, where the real code has only running sums.
@@ -39,8 +39,9 @@ fn plain_margin(days: [Tally], share: F64, toward: F64) -> F64 {
   count = F64(days.size)
   offered = F64(days.sum(each => each.offered))
   misses = days.sum(each => (F64(each.on_time) - share * F64(each.offered)).powi(2))
-  imagined = 2.0 * ((share - toward) * max(offered / count, 1.0)).powi(2)
-  ((misses + imagined) * (1.0 + 30.0 / count) * ((1.0 + count / 30.0) * 10_000.0).ln()).sqrt()
+  typical_size = days.sum(each => F64(each.offered) * (F64(each.offered) / offered))
+  imagined = 3.0 * ((share - toward) * typical_size).powi(2)
+  ((misses + imagined) * (1.0 + 30.0 / count) * ((1.0 + count / 30.0) * 250_000.0).ln()).sqrt()
     / offered
 }
 
@@ -67,7 +68,7 @@ test "the closer a roster is to the target, the longer it takes to judge" {
   (far, far_days) = judge(0.8, _ => day(95, 100))
   (near, near_days) = judge(0.8, _ => day(82, 100))
   expect far is :above and near is :above
-  expect far_days < 50 and near_days > 4 * far_days
+  expect far_days == 51 and near_days > 4 * far_days
   expect judge(0.8, _ => day(78, 100)).0 is :below
   expect judge(0.8, _ => day(80, 100)) == (:too_close, 1000)
 }

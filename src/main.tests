@@ -40,7 +40,7 @@ fn reports(id: Str, lines: [Text]) -> List<Report> {
 test "a comparison streams its results until every roster is clear" with scenarios {
   // A huge roster and a high target make this take two turns.
   var comparison = help_desk([1, 20_000])
-  comparison.target.share = 0.965
+  comparison.target.share = 0.95
   with_server(() => {
     stream = reports("q", send("a", [compare("q", comparison)]))
     expect stream.map(report => report.status) == [:running, :running, :settled]
@@ -90,11 +90,11 @@ const morning: [u8] = embed "../examples/morning.json"
 test "the example gives the results that README.md shows" with scenarios {
   with_server(() => {
     report = outcome("acme", send("a", [morning.utf8_lossy().replace("\n", "")]))
-    expect report.status is :settled and report.days == 223
+    expect report.status is :settled and report.days == 318
     expect report.rosters.map(roster => "{roster.name}: {roster.verdict} after {roster.days}")
-      == ["lean: below after 16", "peak cover: above after 223", "generous: above after 37"]
+      == ["lean: below after 20", "peak cover: above after 318", "generous: above after 50"]
     expect json.encode(report.rosters[0].calls)
-      == `{"offered":7692,"answered":6232,"on_time":4386,"hung_up":1452,"still_waiting":8}`
+      == `{"offered":9594,"answered":7713,"on_time":5395,"hung_up":1868,"still_waiting":13}`
   })
 }
 

@@ -18,7 +18,7 @@ test "clear rosters stop early, and the close one runs to the limit" {
   trial = finished(comparison)
   [few, close, many] = trial.standings() else panic("there are three rosters")
   expect few.verdict is :below and few.days < 30
-  expect many.verdict is :above and many.days < 60
+  expect many.verdict is :above and many.days == 62
   expect close.verdict is :too_close and close.days == 300
   expect trial.days == 300 and not trial.is_settled()
 }
