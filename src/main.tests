@@ -301,6 +301,14 @@ test "a line with no id closes the connection" with scenarios {
   })
 }
 
+test "a blank line doesn't cost a running comparison its last result" with scenarios {
+  with_server(() => {
+    lines = send("a", [compare("long", endless()), ""])
+    expect reports("long", lines).count(report => report.status is not :running) == 1
+    expect lines[lines.size - 1].contains(`"code":"bad_line"`)
+  })
+}
+
 test "an id's limit counts bytes" with scenarios {
   longest = each("x".repeat(128), "é".repeat(64), "📞".repeat(32))
   with_server(() => {
