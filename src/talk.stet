@@ -31,6 +31,9 @@ pub fn handle_connection(edit connection: listener.Connection) {
 }
 
 fn serve(edit connection: listener.Connection, changed: tasks.Notify) {
+  // Unless the connection is broken, it never ends while a comparison is owed its last result.
+  claim fails :aborted or last has_open_calls returned false
+
   {
     serve_requests(edit connection, changed) catch :closed {
       finish_calls(edit connection, changed)
