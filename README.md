@@ -54,6 +54,7 @@ Any `status` but `running` marks a comparison's last result:
 | `settled` | Every roster is above or below the target |
 | `out_of_days` | Some were still too close after `max_days` |
 | `canceled`, `shutdown`, `failed` | You canceled it, the server got SIGTERM, or the work broke, as when memory runs out. It has the results so far |
+| `disconnected` | The server is closing your connection, and the error that follows says why. It has the results so far |
 
 ### An error
 

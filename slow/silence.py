@@ -1,14 +1,18 @@
 #!/usr/bin/env python3
 """A client that has waited in silence for over a minute can still send its next request.
+One that stalls partway through a line is dropped, with its results so far.
 
-It takes about two minutes. Run it with the server's path in PROGRAM and a free port in PORT.
+It takes about three minutes. Run it with the server's path in PROGRAM and a free port in PORT.
 """
 import pathlib
 import sys
 import time
 
 sys.path.insert(0, str(pathlib.Path(__file__).resolve().parent.parent / "test"))
-from support.harness import ENDLESS, Client, server
+from support.harness import ENDLESS, Client, help_desk, server
+
+# Its target takes tens of thousands of busy days to clear.
+LONG = {**help_desk([170] * 1440, [2000]), "target": {"share": 0.9998, "within_seconds": 20}}
 
 
 def seconds_to_run(client, days):
@@ -27,3 +31,11 @@ with server():
     time.sleep(2)
     client.send("ping", "next")
     assert client.receive() == {"type": "pong", "id": "next"}
+
+    stalled = Client()
+    for n in range(8):
+        stalled.send("compare", str(n), **LONG, max_days=100_000)
+    stalled.socket.sendall(b"{")
+    for _ in range(8):
+        assert stalled.next_ending().get("status") == "disconnected"
+    assert stalled.receive()["code"] == "idle"

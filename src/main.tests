@@ -304,7 +304,7 @@ test "a line with no id closes the connection" with scenarios {
 test "a blank line doesn't cost a running comparison its last result" with scenarios {
   with_server(() => {
     lines = send("a", [compare("long", endless()), ""])
-    expect reports("long", lines).count(report => report.status is not :running) == 1
+    expect outcome("long", lines).status is :disconnected
     expect lines[lines.size - 1].contains(`"code":"bad_line"`)
   })
 }

@@ -19,7 +19,7 @@ pub Reply is Json { tag = :member("type") }
 pub data Report { id: Text, status: Status, days: Size, rosters: List<Standing> }
 
 // Any status but `running` marks a comparison's last reply.
-pub type Status = running | settled | out_of_days | canceled | shutdown | failed
+pub type Status = running | settled | out_of_days | canceled | shutdown | disconnected | failed
 
 // A problem with no id is about the whole connection, which then closes.
 pub data Problem { id: Text? = none, code: Code, message: Text }

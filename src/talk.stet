@@ -5,7 +5,7 @@ import shared_state
 import tasks
 import server/config
 import server/listener
-import ./calls { Calls }
+import ./calls { Calls, Ending }
 import ./plan { Plan }
 import ./protocol { Problem, Reply, Report, Submission, max_line_size }
 import ./trial { Trial }
@@ -35,17 +35,36 @@ fn serve(edit connection: listener.Connection, changed: tasks.Notify) {
   claim fails :aborted or last has_open_calls returned false
 
   {
-    serve_requests(edit connection, changed) catch :closed {
+    serve_requests(edit connection, changed) catch listener.EndReason.closed {
       finish_calls(edit connection, changed)
     }
-  } catch :draining {
-    workers.change(changed, calls => calls.stop_all(:shutdown))
+  } catch failure {
+    match failure {
+      Problem(problem) => {
+        stop_calls(edit connection, changed, :disconnected)
+        connection.send(Reply.error(problem).line())
+      }
+      listener.EndReason(reason) => {
+        status: Ending = if reason is :draining { :shutdown } else { :disconnected }
+        if reason is not :aborted { stop_calls(edit connection, changed, status) }
+        fail reason
+      }
+    }
+  }
+}
+
+// Ends the running comparisons, and sends the results that they have so far.
+fn stop_calls(edit connection: listener.Connection, changed: tasks.Notify, status: Ending) {
+  claim if fails { fails :aborted } else { last has_open_calls returned false }
+
+  workers.change(changed, calls => calls.stop_all(status))
+  while has_open_calls() {
     as_cleanup(() => {
       send_reports(edit connection)
       connection.flush()
-    })
-
-    fail listener.EndReason.draining
+    }) catch _ {
+      fail listener.EndReason.aborted
+    }
   }
 }
 
@@ -70,10 +89,9 @@ fn serve_requests(edit connection: listener.Connection, changed: tasks.Notify) {
     if not has_open_calls() { wait_for_request(edit connection, changed) }
     line = connection.read_line_or(max_line_size, changed, has_unsent_reports) else continue
     answer(edit connection, line, changed) catch Problem(problem) {
-      connection.send(Reply.error(problem).line())
-
       // A line with no id may come from a client that speaks some other protocol.
-      if problem.id is none { return }
+      if problem.id is none { fail problem }
+      connection.send(Reply.error(problem).line())
     }
   }
 }

@@ -28,6 +28,17 @@ with server() as process:
     assert client.next_ending() == quick
     assert client.lines.read() == b""
 
+    # A line that closes the connection leaves its comparisons their results so far.
+    for line in [b"not a request", b"x" * (2 << 20)]:
+        client = Client()
+        client.send("compare", "long", **ENDLESS)
+        client.wait_for_progress()
+        client.socket.sendall(line + b"\n")
+        last = client.next_ending()
+        assert last.get("status") == "disconnected" and last["days"] > 0, last
+        assert client.receive()["code"] == "bad_line"
+        client.close()
+
     # A shutdown sends the results so far, whether or not the client can still send.
     clients = [Client(), Client()]
     for client in clients:
