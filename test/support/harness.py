@@ -38,14 +38,17 @@ def becomes_idle(process):
     return False
 
 
+def encode(type, id, **fields):
+    return json.dumps({"type": type, "id": id, **fields}, separators=(",", ":")).encode() + b"\n"
+
+
 class Client:
     def __init__(self):
         self.socket = socket.create_connection(("127.0.0.1", PORT), timeout=100)
         self.lines = self.socket.makefile("rb")
 
     def send(self, type, id, **fields):
-        line = json.dumps({"type": type, "id": id, **fields}, separators=(",", ":"))
-        self.socket.sendall(line.encode() + b"\n")
+        self.socket.sendall(encode(type, id, **fields))
 
     def receive(self):
         reply = json.loads(self.lines.readline())
