@@ -13,12 +13,28 @@ def send_pings(client):
         client.socket.sendall(pings)
 
 
+def send_comparisons(client):
+    line = encode("compare", "next", **ENDLESS)
+    while True:
+        client.socket.sendall(line * 100)
+
+
+def stall_in_a_line(client):
+    client.socket.sendall(b'{"type":')
+
+
+def trickle_a_line(client):
+    while True:
+        client.socket.sendall(b" ")
+        time.sleep(0.01)
+
+
 def until_closed(talk, client):
     with contextlib.suppress(OSError):
         talk(client)
 
 
-for talk in [send_pings]:
+for talk in [send_pings, send_comparisons, stall_in_a_line, trickle_a_line]:
     with server() as process:
         client = Client()
         client.send("compare", "long", **ENDLESS)
