@@ -31,4 +31,5 @@ SPEC.md leaves these open. Each has the answer that the program gives today.
 - A client that reads slowly may miss some progress, but not a comparison's last result. One that reads nothing for 60 seconds while replies are backed up is dropped.
 - A client that closes only its sending side still gets its results. When a connection is dropped, its comparisons stop.
 - A line whose id is missing, empty or over 128 bytes is a `bad_line`. That closes the connection, and so does a pause of 60 seconds partway through a line. Its running comparisons end as `disconnected`.
+- A shutdown goes on answering requests that have arrived for half a second. Any that are left get only the connection's `shutdown` error. A client has about three seconds to read its last results.
 - A connection with no comparison running is closed after 60 seconds of silence.

@@ -13,6 +13,9 @@ import ./workers { OpenCalls }
 
 const max_silence = 60s
 
+// How long a shutdown goes on answering the requests that have arrived.
+const last_requests_time = 500ms
+
 pub const options: listener.Options = listener.Options {
   read_timeout: max_silence,
   shutdown_timeout: 4s,
@@ -84,7 +87,15 @@ fn serve_requests(edit connection: listener.Connection, changed: tasks.Notify) {
   // The listener counts silence from the last input, but a client that is waiting for results has
   // no reason to speak. So it's counted here, from the end of the last comparison.
   connection.idle_timeout = forever
+  var draining_since: MonotonicTime? = none
   loop {
+    // A read only tells of a shutdown if it has to wait between requests, which it may never do.
+    if draining_since is some(since) {
+      if Clock.monotonic() - since > last_requests_time { fail listener.EndReason.draining }
+    } else if listener.is_draining() {
+      draining_since = Clock.monotonic()
+    }
+
     send_reports(edit connection)
     if not has_open_calls() { wait_for_request(edit connection, changed) }
     line = connection.read_line_or(max_line_size, changed, has_unsent_reports) else continue
