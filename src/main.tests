@@ -291,6 +291,15 @@ test "a bad request is refused by its id, and the connection carries on" with sc
   })
 }
 
+test "a request that repeats a field is refused by its id" with scenarios {
+  field = each(`"seed":1`, `"agents":3`, `"type":"compare"`)
+  with_server(() => {
+    lines = send("a", [compare("q", help_desk([3])).replace(field, "{field},{field}"), ping])
+    expect lines[0].starts_with(`{"type":"error","id":"q","code":"invalid",`)
+    expect lines[1..] == [pong]
+  })
+}
+
 test "a line with no id closes the connection" with scenarios {
   line = each("hello", "", "[]", `{"type":"ping"}`, `{"type":"ping","id":7}`)
   with_server(() => {
