@@ -301,7 +301,7 @@ test "a request that repeats a field is refused by its id" with scenarios {
 }
 
 test "a line with no id closes the connection" with scenarios {
-  line = each("hello", "", "[]", `{"type":"ping"}`, `{"type":"ping","id":7}`)
+  line = each("hello", "", "[]", `{"type":"ping"}`, `{"type":"ping","id":7}`, `{"id":"a","id":"b"}`)
   with_server(() => {
     reply = write_bytes("a", "{line}\n{ping}\n", 1s)
     expect reply.bytes().starts_with(`{"type":"error","code":"bad_line",`)

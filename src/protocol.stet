@@ -11,7 +11,7 @@ pub type Request = compare(Submission) | cancel(Reference) | ping(Reference)
 pub Request is Json { tag = :member("type") }
 
 pub data Submission { id: Name, comparison: format.Flat<Comparison> }
-pub data Reference { id: Name }
+pub data Reference is Json { id: Name }
 
 pub type Reply = result(Report) | pong(Reference) | error(Problem)
 pub Reply is Json { tag = :member("type") }
@@ -43,7 +43,7 @@ fn status_of(trial: Trial) -> Status {
 pub fn Reply.line(self) -> Text { "{json.encode(self)}\n" }
 
 pub fn parse_request(line: [u8]) -> Request fails Problem {
-  id = json.parse(line).at("id").decode<Name>() catch e {
+  Reference { id } = json.decode<Reference>(line) catch e {
     fail Problem { code: :bad_line, message: e.public_message() }
   }
 
