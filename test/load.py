@@ -1,23 +1,6 @@
 #!/usr/bin/env python3
 """Runs the largest comparison that the limits allow, and many comparisons at once."""
-from support.harness import ENDLESS, QUICK, Client, server
-
-
-def largest():
-    """Every team has every skill, and the line is nearly 1 MiB."""
-    names = [str(n) for n in range(64)]
-    demand = {"calls": [2.7126] * 1440, "handle_seconds": 3600, "patience_seconds": 600}
-    shifts = [
-        {"team": names[n % 64], "agents": 160, "start_minute": n, "end_minute": 1440}
-        for n in range(125)
-    ]
-    return {
-        "forecast": {"interval_minutes": 1, "demand": [{"skill": name, **demand} for name in names]},
-        "teams": [{"name": name, "skills": names} for name in names],
-        "rosters": [{"name": name, "shifts": shifts} for name in names[:32]],
-        "target": {"share": 0.8, "within_seconds": 20},
-    }
-
+from support.harness import ENDLESS, QUICK, Client, largest, server
 
 with server():
     client = Client()

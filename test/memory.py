@@ -1,0 +1,43 @@
+#!/usr/bin/env python3
+"""A server that is short of memory refuses new work, and keeps all that it has taken on."""
+import collections
+from concurrent.futures import ThreadPoolExecutor
+
+from support.harness import Client, encode, largest, server
+
+
+def send_all(client, comparison):
+    line = encode("compare", "#", **comparison)
+    for n in range(64):
+        client.socket.sendall(line.replace(b"#", b"%d" % n))
+    client.send("ping", "all read")
+
+
+def endings_until(client, is_last):
+    endings = []
+    while not is_last(reply := client.next_ending()):
+        endings.append((int(reply["id"]), reply.get("status") or reply["code"]))
+    return endings
+
+
+def overload(memory, comparisons):
+    """Has a client for each comparison send it 64 times, and counts how those end."""
+    with ThreadPoolExecutor(2 * len(comparisons)) as pool, server(STET_MEMORY=memory) as process:
+        clients = [Client() for _ in comparisons]
+        pool.map(send_all, clients, comparisons)
+        early = list(pool.map(lambda c: endings_until(c, lambda r: r["type"] == "pong"), clients))
+        process.terminate()
+        late = list(pool.map(lambda c: endings_until(c, lambda r: "id" not in r), clients))
+        for client in clients:
+            client.close()
+        process.wait(timeout=10)
+
+    counts = collections.Counter()
+    for before, after in zip(early, late):
+        assert sorted(id for id, _ in before + after) == list(range(64))
+        counts.update(ending for _, ending in before + after)
+    return counts
+
+
+counts = overload("128M", [largest()] * 4)
+assert set(counts) == {"busy", "shutdown"}, counts
