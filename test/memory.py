@@ -3,7 +3,7 @@
 import collections
 from concurrent.futures import ThreadPoolExecutor
 
-from support.harness import Client, encode, largest, server
+from support.harness import Client, encode, help_desk, largest, server
 
 
 def send_all(client, comparison):
@@ -39,5 +39,18 @@ def overload(memory, comparisons):
     return counts
 
 
-counts = overload("128M", [largest()] * 4)
-assert set(counts) == {"busy", "shutdown"}, counts
+# Each takes its memory at a different stage: while it waits, while it runs, or while it's read.
+LARGE_PLAN = largest()
+BUSY_DAY = help_desk([170] * 1440, range(2000, 2032))
+BUSY_DAY["target"]["share"] = 0.99
+LONG_LIST = {**BUSY_DAY, "teams": [{"name": "desk", "skills": ["a"] * 250_000}]}
+
+for memory, comparisons, expected in [
+    ("128M", [LARGE_PLAN] * 4, {"shutdown", "busy"}),
+    ("128M", [BUSY_DAY] * 16, {"shutdown"}),
+    ("256M", [LARGE_PLAN] * 4 + [BUSY_DAY] * 4, {"shutdown", "busy"}),
+    ("256M", [LONG_LIST] + [BUSY_DAY] * 8, {"shutdown", "invalid"}),
+    ("512M", [LARGE_PLAN] * 6, {"shutdown", "busy"}),
+]:
+    counts = overload(memory, comparisons)
+    assert set(counts) == expected, (memory, counts)
