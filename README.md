@@ -66,6 +66,8 @@ An error has the `type` `error`, a `code` and a `message`. One with an `id` refu
 
 On a four-core machine, ten close rosters for 9,600 calls a day took about a second. The largest comparison that's allowed took 1.6 s for each simulated day, and 25 MB. Each comparison uses one core, and when there are more comparisons than cores they take turns.
 
+Give the server at least 128 MB, and 3 MB more for each client that sends lines near the limit. It uses `STET_MEMORY` or its container's limit, keeps a quarter of that for simulating, and refuses a comparison as `busy` when the rest is short. With less, it may run out while reading a request, which resets that connection.
+
 ## What's proved and what's tested
 
 Each item says what's proved, and then where that proof stops.
@@ -78,8 +80,8 @@ Each item says what's proved, and then where that proof stops.
 - **Reports.** Each is made with the comparison's days, and with each roster's own days, counts, range and verdict. It's made `settled` exactly when every roster has a verdict. Writing it as JSON is only tested.
 - **Ending once.** In a connection's table of comparisons, no two share an id. Progress, a cancel or a failure changes only the one that it names, and a shutdown ends all that are running. One that is stopped keeps its results, and nothing changes a last result. A comparison leaves the table only when its last result is taken for sending, which happens once. Each result that is taken is passed to the connection once, unless sending fails. That the server's tasks take those steps, so that the last result does arrive and the work stops, is only tested: with concurrent clients, reused ids, slow readers, cancels and shutdowns.
 
-The proofs don't rule out a panic or running out of memory. In a comparison's work, either ends that comparison as `failed`, which is tested for memory.
+The proofs don't rule out a panic or running out of memory. In a comparison's work, either ends that comparison as `failed`, which is tested for memory. That an overloaded server says `busy`, and keeps the work that it has accepted, is only tested.
 
 Checked at run time: the limits on a request, as it's read, and that a worker's report has its own comparison's id.
 
-Neither proved nor tested: the `busy` refusal when memory is short, and the `full` refusal when there are too many connections.
+Neither proved nor tested: the `full` refusal when there are too many connections.

@@ -123,7 +123,7 @@ fn answer(edit connection: listener.Connection, line: [u8], changed: tasks.Notif
 
 fn start(submission: Submission, changed: tasks.Notify) {
   Submission { id, comparison } = submission
-  if not config.has_memory_for_growth() {
+  if not config.has_memory_for_growth(workers.working_memory() else 0) {
     fail Problem { id, code: :busy, message: "the server is short of memory" }
   }
 

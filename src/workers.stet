@@ -1,5 +1,6 @@
 // Runs a connection's comparisons side by side. The simulation itself runs on helper threads.
 import cores
+import runtime
 import semaphore { Semaphore }
 import shared_state { SharedState }
 import tasks
@@ -13,6 +14,20 @@ const effort_per_report = 2_000_000
 // Each connection provides its own of both.
 pub shared port OpenCalls = SharedState<Calls>
 shared port Turns = Semaphore
+
+// All connections share this one, which has a permit for each turn that fits in memory.
+pub shared port Workspaces = Semaphore
+
+const memory_per_turn = 32 << 20
+
+// The part of the process's memory that is kept for simulating. Whichever task asks for memory when
+// there's none left is stopped, and that could be somebody else's connection.
+pub fn working_memory() -> Int? { runtime.read(:memory_limit).map(limit => limit / 4) }
+
+pub fn new_workspaces() -> Semaphore {
+  memory = working_memory() else return Semaphore(tasks.unlimited)
+  Semaphore(max(memory / memory_per_turn, 1))
+}
 
 // Changes the connection's calls, and wakes the tasks that wait on `changed`.
 pub fn change<E>(changed: tasks.Notify, edit_calls: pure fn(edit Calls) fails E) fails E {
@@ -65,7 +80,10 @@ fn run_trial(job: Job, changed: tasks.Notify) {
 fn take_turn(trial: Trial) -> Trial? {
   semaphore.with_permit(
     Turns,
-    () => cores.compute(() => trial.advanced(effort_per_report)),
+    () => semaphore.with_permit(
+      Workspaces,
+      () => cores.compute(() => trial.advanced(effort_per_report)),
+    ),
   ) catch _ {
     none
   }
