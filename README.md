@@ -80,8 +80,6 @@ Each item says what's proved, and then where that proof stops.
 - **Reports.** Each is made with the comparison's days, and with each roster's own days, counts, range and verdict. It's made `settled` exactly when every roster has a verdict. Writing it as JSON is only tested.
 - **Ending once.** In a connection's table of comparisons, no two share an id. Progress, a cancel or a failure changes only the one that it names, and a shutdown ends all that are running. One that is stopped keeps its results, and nothing changes a last result. A comparison leaves the table only when its last result is taken for sending, which happens once. Each result that is taken is passed to the connection once, unless sending fails. That the server's tasks take those steps, so that the last result does arrive and the work stops, is only tested: with concurrent clients, reused ids, slow readers, cancels and shutdowns.
 
-The proofs don't rule out a panic or running out of memory. In a comparison's work, either ends that comparison as `failed`, which is tested for memory. That an overloaded server says `busy`, and keeps the work that it has accepted, is only tested.
+The proofs don't rule out a panic or running out of memory. In a comparison's work, either ends that comparison as `failed`, which is tested for memory. That an overloaded server says `busy` or `full`, and keeps the work that it has accepted, is only tested.
 
 Checked at run time: the limits on a request, as it's read, and that a worker's report has its own comparison's id.
-
-Neither proved nor tested: the `full` refusal when there are too many connections.

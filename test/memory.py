@@ -1,9 +1,15 @@
 #!/usr/bin/env python3
 """A server that is short of memory refuses new work, and keeps all that it has taken on."""
 import collections
+import socket
 from concurrent.futures import ThreadPoolExecutor
 
 from support.harness import Client, encode, help_desk, largest, server
+
+
+def ping(client):
+    client.send("ping", "p")
+    return client.receive()
 
 
 def send_all(client, comparison):
@@ -54,3 +60,16 @@ for memory, comparisons, expected in [
 ]:
     counts = overload(memory, comparisons)
     assert set(counts) == expected, (memory, counts)
+
+# A client that doesn't fit is told so, the others carry on, and a place that is given up is reused.
+with server(STET_MEMORY="32M"):
+    clients = []
+    while (reply := ping(client := Client()))["type"] == "pong":
+        clients.append(client)
+        assert len(clients) <= 32
+    assert reply["code"] == "full" and "id" not in reply, reply
+    assert all(ping(client)["type"] == "pong" for client in clients)
+
+    clients[0].socket.shutdown(socket.SHUT_WR)
+    assert clients[0].lines.read() == b""
+    assert ping(Client())["type"] == "pong"
