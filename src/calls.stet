@@ -68,6 +68,8 @@ pub fn Calls.is_running(self, ticket: Ticket) -> Bool {
 }
 
 pub fn Calls.has_unsent(self) -> Bool {
+  claim result == any call in @open { not call.is_sent }
+
   // A last report is never left waiting.
   claim result or every call in @open { call.latest.status is :running }
 
