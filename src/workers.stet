@@ -69,7 +69,11 @@ fn is_running(ticket: Ticket) -> Bool {
 fn run_trial(job: Job, changed: tasks.Notify) {
   var trial = job.trial.value
   while not trial.is_over() {
-    trial = take_turn(trial) else return
+    trial = take_turn(trial) else {
+      if not tasks.is_canceled() { panic("only a cancel ends a turn early") }
+      return
+    }
+
     report = Report.of(job.id, trial)
     change(changed, calls => calls.update(job.ticket, report))
     _ = tasks.sleep(0s)  // A short turn may never wait, and the report should go out now.
