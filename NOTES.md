@@ -7,6 +7,9 @@ SPEC.md leaves these open. Each has the answer that the program gives today.
 - **Do hang-ups count against a roster?** Yes. The share is calls answered on time out of all callers, so even a quick hang-up is a miss, and so is a caller who is still waiting at closing time. A contract that leaves quick hang-ups out would show a slightly higher share.
 - **Is the target for each day, or for the long run?** The long run, over all skills together. A roster that is above the target can still miss it on one day, or for one skill.
 - **Is the forecast taken as right?** Yes. Days differ only by chance, so a quote has no allowance for a forecast that is too low.
+- **Are back-to-back shifts the same people?** No. The new shift's agents start free while the old one's finish their calls, so a roster that is entered as a head count for each interval looks better than it is. With 20 four-minute calls a minute, 76 agents score 75% as one eight-hour shift, and 83% as sixteen half-hour shifts. The alternative is to join a team's shifts where they touch.
+- **Are targets above 99.6% needed?** They're accepted, but even a roster that misses no call takes 710 days to clear 99%, and more than the default 2,000 to clear 99.7%. None is ever above 99.99%, or below 0.01%. Judging sooner would mean assuming that there are no rare bad days.
+- **Should each client have a quota?** None has, beyond 64 comparisons for each connection. One who opens many connections can get the others refused as `busy`, or slow them: behind 400 of the largest comparisons, a quick one took over 100 seconds.
 - **Who may call?** Anyone who can reach the port. Nothing is saved, and a connection sees only its own calls.
 
 ## Rules that must always hold
@@ -26,10 +29,10 @@ SPEC.md leaves these open. Each has the answer that the program gives today.
 - An agent finishes the call that they're on when their shift ends. There are no breaks, other than gaps between shifts.
 - A wait of exactly `within_seconds` is on time.
 - A skill that nobody on a roster has is allowed, and its calls go unanswered. A team's skill that isn't in the forecast is refused, as a likely misspelling.
-- An unknown field, a repeated name, a forecast with no calls and a shift that runs past closing time are refused.
+- An unknown or repeated field, a repeated name, a forecast with no calls and a shift that runs past closing time are refused.
 - A roster that stops early has met only the first of the days that the others meet, so its share is rougher than theirs.
 - A client that reads slowly may miss some progress, but not a comparison's last result. One that reads nothing for 60 seconds while replies are backed up is dropped.
-- A client that closes only its sending side still gets its results. When a connection is dropped, its comparisons stop.
-- A line whose id is missing, empty or over 128 bytes is a `bad_line`. That closes the connection, and so does a pause of 60 seconds partway through a line. Its running comparisons end as `disconnected`.
+- A client that closes only its sending side still gets its results, but a last line with no newline is ignored. When a connection is dropped, its comparisons stop.
+- A line that isn't a JSON object, or whose id is missing, repeated, empty or over 128 bytes, is a `bad_line`. That closes the connection, and so does a pause of 60 seconds partway through a line. Its running comparisons end as `disconnected`.
 - A shutdown goes on answering requests that have arrived for half a second. Any that are left get only the connection's `shutdown` error. A client has about three seconds to read its last results.
 - A connection with no comparison running is closed after 60 seconds of silence.

@@ -75,10 +75,10 @@ Each item says what's proved, and then where that proof stops.
 - **Your request.** The plan has your forecast, target, seed, limit on days, and each roster's name, shifts and skills. Once a comparison has been read, it gets a plan exactly when no name is repeated, its teams and skills exist, its shifts fit the day and no roster has too many agents. Reading it from JSON, and handing the plan to a worker, are only tested.
 - **The same callers.** Each day gives the same callers, in order of arrival, to every roster that is still too close, and leaves the others as they were. However the work is split into turns, a roster's numbers are those that it would get alone. That the callers follow the seed, and each skill's rate, handle time and patience, is only tested.
 - **Counting.** Every caller gets one outcome and is counted under it, using your closing time and `within_seconds`. So answered, hung up and still waiting add up to the calls offered. The share is on-time calls out of all calls, to four places.
-- **Agents.** A call is only answered by a team that you gave its skill, and before the caller's patience runs out. The answered calls can be shared among each team's agents so that all of these hold at once: nobody takes two calls at a time or picks one up outside their shift, and a caller only waits or hangs up while every skilled agent on shift is busy with an earlier caller. Which of several free agents gets a call is only tested, against a tick-by-tick model. Whole days are tested against queueing theory.
+- **Agents.** A call is only answered by a team that you gave its skill, and within the caller's patience. The answered calls can be shared among each team's agents so that all of these hold at once: nobody takes two calls at a time or picks one up outside their shift, and a caller only waits or hangs up while every skilled agent on shift is busy with an earlier caller. Which of several free agents gets a call is only tested, against a tick-by-tick model. Whole days are tested against queueing theory.
 - **Verdicts.** A roster is `above` or `below` exactly when its range clears the target, and never when its counted share says otherwise. No roster misses a day unless it has its verdict, and no day is run after the last verdict or past `max_days`. That the range is wide enough is only tested. The 99% is an approximation, and is for each roster separately. In the tests, which include quiet lines and all-or-nothing days, a range misses the true share in at most 1 run of 100.
 - **Reports.** Each is made with the comparison's days, and with each roster's own days, counts, range and verdict. It's made `settled` exactly when every roster has a verdict. Writing it as JSON is only tested.
-- **Ending once.** In a connection's table of comparisons, no two share an id. Progress, a cancel or a failure changes only the one that it names, and a shutdown ends all that are running. One that is stopped keeps its results, and nothing changes a last result. A comparison leaves the table only when its last result is taken for sending, which happens once. Each result that is taken is passed to the connection once, unless sending fails. That the server's tasks take those steps, so that the last result does arrive and the work stops, is only tested: with concurrent clients, reused ids, slow readers, cancels and shutdowns.
+- **Ending once.** In a connection's table of comparisons, no two share an id. Progress, a cancel or a failure changes only the one that it names, and a shutdown ends all that are running. One that is stopped keeps its results, and nothing changes a last result. A comparison leaves the table only when its last result is taken for sending, which happens once. Each result that is taken is passed to the connection once, unless sending fails. Unless a connection breaks, or its task is killed, the server only closes it after finding the table empty. That the server's tasks take the other steps, so that the last result does arrive and the work stops, is only tested: with concurrent clients, reused ids, slow readers, bad lines, cancels and shutdowns.
 
 The proofs don't rule out a panic or running out of memory. In a comparison's work, either ends that comparison as `failed`, which is tested for memory. That an overloaded server says `busy` or `full`, and keeps the work that it has accepted, is only tested.
 
