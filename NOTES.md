@@ -2,15 +2,7 @@
 
 ## Open questions
 
-SPEC.md leaves these open. Each has the answer that the program gives today.
-
-- **Do hang-ups count against a roster?** Yes. The share is calls answered on time out of all callers, so even a quick hang-up is a miss, and so is a caller who is still waiting at closing time. A contract that leaves quick hang-ups out would show a slightly higher share.
-- **Is the target for each day, or for the long run?** The long run, over all skills together. A roster that is above the target can still miss it on one day, or for one skill.
-- **Is the forecast taken as right?** Yes. Days differ only by chance, so a quote has no allowance for a forecast that is too low.
-- **Are back-to-back shifts the same people?** No. The new shift's agents start free while the old one's finish their calls, so a roster that is entered as a head count for each interval looks better than it is. With 20 four-minute calls a minute, 76 agents score 75% as one eight-hour shift, and 83% as sixteen half-hour shifts. The alternative is to join a team's shifts where they touch.
-- **Are targets above 99.6% needed?** They're accepted, but even a roster that misses no call takes 710 days to clear 99%, and more than the default 2,000 to clear 99.7%. None is ever above 99.99%, or below 0.01%. Judging sooner would mean assuming that there are no rare bad days.
-- **Should each client have a quota?** None has, beyond 64 comparisons for each connection. One who opens many connections can get the others refused as `busy`, or slow them: behind 400 of the largest comparisons, a quick one took over 100 seconds.
-- **Who may call?** Anyone who can reach the port. Nothing is saved, and a connection sees only its own calls.
+There are none.
 
 ## Rules that must always hold
 
@@ -18,11 +10,23 @@ SPEC.md leaves these open. Each has the answer that the program gives today.
 2. Every caller is counted once: as answered, hung up or still waiting.
 3. An agent takes only calls that they have the skill for, one at a time, and only during their shift.
 4. Every result says how many days were simulated for it.
-5. A roster is called above or below my target only when that is clear. It then stops, and the close ones keep running.
+5. A roster is called above only when it clearly meets every one of my targets, and below only when it clearly misses one. It then stops, and the close ones keep running.
 6. Each of my comparisons ends exactly once, and other calls never change its numbers.
+7. The parts add up, in every result. A skill's periods sum to its five counts. A roster's skills sum to its offered, answered, hung up and still waiting, and to its on-time calls too when all use the same seconds.
+8. Neither `skill_targets` nor `period_minutes` changes who calls or how they're served. Over the same days, a roster's own counts are the same with and without them.
 
 ## Other rules
 
+- Hang-ups and callers left waiting at closing time are misses. A share is calls answered on time out of all callers, so even a quick hang-up counts against it.
+- Targets are for the long run. A roster that is above can still miss a target on one day or in one period, and can do badly for a skill that has no target.
+- The forecast is taken as right. Days differ only by chance, so a quote has no allowance for a forecast that is too low.
+- Separate shifts are different people. A new shift's agents start free while the old one's finish their calls, so a roster that is entered as a head count for each interval looks better than it is. With 20 four-minute calls a minute, 76 agents score 75% as one eight-hour shift, and 83% as sixteen half-hour shifts.
+- Very high targets may stay too close. Even a roster that misses no call takes 710 days to clear 99%, or more with skill targets, and more than the default 2,000 to clear 99.7%. None is ever above 99.99%, or below 0.01%.
+- There are no quotas, beyond 64 comparisons for each connection. A client who opens many connections can get the others refused as `busy`, or slow them.
+- There is no sign-in. Anyone who can reach the port may call, and a connection sees only its own calls.
+- Each skill target widens all of a roster's ranges, even those of skills with no target. So the same roster can take more days to judge.
+- No target's verdict is kept from an earlier day. While a roster runs, one that was `above` goes back to `too_close` if its range does.
+- `skill_targets` and `period_minutes` may be left out, but can't be null.
 - Calls arrive at random (Poisson) at each interval's forecast rate. Handle times and patience are exponential, with the given means of up to a day.
 - Each day starts with nobody waiting, and a caller who hangs up doesn't call back.
 - A free agent takes the longest-waiting call that they have the skill for. A new call goes to the skilled agent who has been free the longest, and a tie goes to the team that is listed first.
