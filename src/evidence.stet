@@ -2,12 +2,10 @@
 import json { Json }
 import ./tally { Tally }
 
-// The chance that a roster's range would ever miss its true share, however many days it ran for, if
-// its days were normally distributed. Lopsided days miss more often, so this is well under the 1%
-// that is promised.
+// The chance that the range of any of a roster's targets would ever miss its true share, however
+// many days it ran for, if its days were normally distributed. Lopsided days miss more often, so
+// this is well under the 1% that is promised.
 const error_rate = 0.002
-
-const imagined_days = 3.0
 
 // A larger number widens the ranges of the first days, and narrows the later ones.
 const tuning_days = 30.0
@@ -15,12 +13,16 @@ const tuning_days = 30.0
 pub type Fraction = Decimal(4)
 pub type Target = Fraction where 0 < it < 1
 
+// How many targets a roster is judged by. They share its chance of a wrong verdict.
+pub type TargetCount = Int where it >= 1
+
 pub data Estimate is Json { share: Fraction, low: Fraction, high: Fraction }
 
 pub type Verdict = above | below | too_close
 
 // The sums of products give the spread between days, without a list of the days.
 pub type Evidence {
+  pub readonly targets: TargetCount,
   pub readonly days: Size = 0,
   pub readonly total: Tally = Tally.new(),
   on_time_squares: Int = 0,
@@ -28,17 +30,18 @@ pub type Evidence {
   products: Int = 0,
 }
 
-pub fn Evidence.new() -> Evidence {
-  claim result.days == 0 and result.total.offered == 0
+pub fn Evidence.new(targets: TargetCount = 1) -> Evidence {
+  claim result.days == 0 and result.total.offered == 0 and result.targets == targets
 
-  Evidence {}
+  Evidence { targets }
 }
 
 pub fn Evidence.with_day(self, day: Tally) -> Evidence {
-  claim result.days == @days + 1
+  claim result.days == @days + 1 and result.targets == @targets
   claim result.total == @total.plus(day)
 
   Evidence {
+    targets: @targets,
     days: @days + 1,
     total: @total.plus(day),
     on_time_squares: @on_time_squares + day.on_time * day.on_time,
@@ -93,10 +96,15 @@ fn Evidence.margin(self, toward: F64) -> Margin {
   offered = F64(@total.offered)
   share = F64(@total.on_time) / offered
   imagined_miss = (share - toward) * F64(@offered_squares) / offered
-  standard_error = (@squared_misses(share) + imagined_days * imagined_miss.powi(2)).sqrt() / offered
-  Fraction.from_float(standard_errors_needed(@days) * standard_error, :up)
+  squares = @squared_misses(share) + imagined_days(@targets) * imagined_miss.powi(2)
+  Fraction.from_float(standard_errors_needed(@days, @targets) * (squares.sqrt() / offered), :up)
     else panic("a margin is finite once somebody has called")
 }
+
+// Dividing the error rate among the targets is enough for normal days, but not for lopsided ones,
+// whose long runs of bad luck are far likelier. With that alone, 65 targets can miss in 4 runs of
+// 100. These extra days keep any number of targets near the rate of one.
+fn imagined_days(targets: TargetCount) -> F64 { 3.0 + F64(targets).ln() }
 
 // Returns the sum over the days of (on_time - share * offered)^2.
 fn Evidence.squared_misses(self, share: F64) -> F64 {
@@ -107,7 +115,8 @@ fn Evidence.squared_misses(self, share: F64) -> F64 {
 // A roster is judged after every day, and an ordinary confidence interval would sooner or later
 // clear the target by luck. This is Robbins's normal mixture bound, which holds for all days at
 // once.
-fn standard_errors_needed(days: Size) -> F64 {
+fn standard_errors_needed(days: Size, targets: TargetCount) -> F64 {
   padded = F64(days) + tuning_days
-  (padded / F64(days) * (padded / (tuning_days * error_rate * error_rate)).ln()).sqrt()
+  rate = error_rate / F64(targets)
+  (padded / F64(days) * (padded / (tuning_days * rate * rate)).ln()).sqrt()
 }

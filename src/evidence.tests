@@ -35,33 +35,36 @@ test "a range matches one that was worked out by hand" {
 }
 
 // Works from a list of the days, where the real code has only running sums.
-fn plain_margin(days: [Tally], share: F64, toward: F64) -> F64 {
+fn plain_margin(days: [Tally], share: F64, toward: F64, targets: F64) -> F64 {
   count = F64(days.size)
   offered = F64(days.sum(each => each.offered))
   misses = days.sum(each => (F64(each.on_time) - share * F64(each.offered)).powi(2))
   typical_size = days.sum(each => F64(each.offered) * (F64(each.offered) / offered))
-  imagined = 3.0 * ((share - toward) * typical_size).powi(2)
-  ((misses + imagined) * (1.0 + 30.0 / count) * ((1.0 + count / 30.0) * 250_000.0).ln()).sqrt()
-    / offered
+  imagined = (3.0 + targets.ln()) * ((share - toward) * typical_size).powi(2)
+  odds = (1.0 + count / 30.0) * 250_000.0 * targets * targets
+  ((misses + imagined) * (1.0 + 30.0 / count) * odds.ln()).sqrt() / offered
 }
 
 test "a range over days of different sizes matches a plain sum" (seed: Int) {
   busiest = each(1, 10, 200)
+  targets: TargetCount = each(1, 2, 65)
   var rng = random.new(seed), days: List<Tally> = [day(1, 1)]
   for _ in 0..rng.below(300) {
     offered = rng.below(busiest + 1)
     days.push(day(rng.below(offered + 1), offered))
   }
 
-  var evidence = Evidence.new()
+  var evidence = Evidence.new(targets)
   for tally in days { evidence = evidence.with_day(tally) }
 
   range = evidence.estimate() else panic("somebody has called")
   share = F64(days.sum(tally => tally.on_time)) / F64(days.sum(tally => tally.offered))
 
   // The share and the margin are each rounded outward to four places.
-  expect -1e-9 < max(share - plain_margin(days, share, 0.0), 0.0) - F64(range.low) < 0.0002
-  expect -1e-9 < F64(range.high) - min(share + plain_margin(days, share, 1.0), 1.0) < 0.0002
+  low = max(share - plain_margin(days, share, 0.0, F64(targets)), 0.0)
+  high = min(share + plain_margin(days, share, 1.0, F64(targets)), 1.0)
+  expect -1e-9 < low - F64(range.low) < 0.0002
+  expect -1e-9 < F64(range.high) - high < 0.0002
 }
 
 test "the closer a roster is to the target, the longer it takes to judge" {
@@ -93,8 +96,8 @@ test "a roster exactly on target gets a verdict in at most 1 run of 100" {
 }
 
 // Returns whether the range leaves out `share` on any of 500 days.
-fn ever_misses(share: Target, next_day: fn() -> Tally) -> Bool {
-  var evidence = Evidence.new()
+fn ever_misses(share: Target, targets: TargetCount = 1, next_day: fn() -> Tally) -> Bool {
+  var evidence = Evidence.new(targets)
   for _ in 0..500 {
     evidence = evidence.with_day(next_day())
     if evidence.estimate() is some(range) and not (range.low <= share <= range.high) { return true }
@@ -122,4 +125,49 @@ test "a range holds the true share in 99 runs of 100, however quiet or uneven th
   }
 
   expect misses <= 20
+}
+
+// Returns the exact chance that the range leaves out `share` on any of 500 days, when each day has
+// one caller. It follows every run at once, since runs with the same count have the same range.
+fn chance_of_a_miss(share: Target, targets: TargetCount) -> F64 {
+  var runs = Map.of_pairs([(0, (Evidence.new(targets), 1.0))]), missed = 0.0
+  for _ in 0..500 {
+    for _, (before, chance) in replace(edit runs, Map()) {
+      for (on_time, odds) in [(1, F64(share)), (0, 1.0 - F64(share))] {
+        evidence = before.with_day(day(on_time, 1))
+        if evidence.estimate() is some(range) and range.low <= share <= range.high {
+          runs.get_or_insert(evidence.total.on_time, (evidence, 0.0)).1 += chance * odds
+        } else {
+          missed += chance * odds
+        }
+      }
+    }
+  }
+
+  missed
+}
+
+// The chance that any of them misses is at most the sum of their chances, however they're related.
+test "the ranges of all of a roster's targets hold together in 99 runs of 100" {
+  share: Target = each(0.02, 0.05, 0.5, 0.8, 0.95)
+  targets: TargetCount = each(1, 2, 5, 17, 65)
+  expect 0.0 < F64(targets) * chance_of_a_miss(share, targets) <= 0.01
+}
+
+test "17 ranges over uneven days hold together in 99 runs of 100" {
+  set_time_limit(120s)
+  sizes: List<Size> = each([0, 0, 1, 1, 3], [2, 2, 20])
+  good = sizes.map(size => day(size, size))
+  bad = sizes.map(size => day(0, size))
+  var rng = random.new(1), misses = 0
+  for _ in 0..1000 * 17 {
+    has_missed = ever_misses(0.05, targets: 17, () => {
+      at = rng.below(sizes.size)
+      if rng.chance(0.05) { good[at] } else { bad[at] }
+    })
+
+    if has_missed { misses += 1 }
+  }
+
+  expect misses <= 10
 }
