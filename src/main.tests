@@ -4,10 +4,12 @@ import format
 import json
 import tasks
 import server/scenarios { checkpoint, send_sigterm, wait, write_bytes, write_bytes_until }
-import ./forecast { Demand, ExpectedCalls, Forecast }
-import ./plan { Comparison, Plan }
+import ./evidence { Estimate, Verdict }
+import ./forecast { Demand, ExpectedCalls, Forecast, Name }
+import ./plan { Comparison, Plan, SkillTarget }
 import ./protocol { Reply, Report, Request, Submission }
 import ./samples { help_desk }
+import ./score { SkillStanding }
 import ./trial { Standing, Trial }
 
 fn with_server(scenario: fn()) {
@@ -96,6 +98,131 @@ test "the example gives the results that README.md shows" with scenarios {
     expect json.encode(report.rosters[0].calls)
       == `{"offered":9594,"answered":7713,"on_time":5395,"hung_up":1868,"still_waiting":13}`
   })
+}
+
+fn morning_with(fields: Str) -> Text {
+  morning.utf8_lossy().replace("\n", "").replace(`"target":`, fields + `,"target":`)
+}
+
+fn skill_target(skill: Str, share: Str, seconds: Int) -> Text {
+  "\{\"skill\":\"{skill}\",\"share\":{share},\"within_seconds\":{seconds}}"
+}
+
+fn morning_with_targets(targets: [Text]) -> Text {
+  morning_with(`"skill_targets":[` + targets.join(",") + "]")
+}
+
+fn skills_of(roster: Standing) -> List<SkillStanding> {
+  roster.skills else panic("the result is by skill")
+}
+
+fn is_about(estimate: Estimate?, share: F64) -> Bool {
+  estimate is some(range) and (F64(range.share) - share).abs() < 0.015
+}
+
+test "an empty list of skill targets adds each skill, and changes nothing else" with scenarios {
+  with_server(() => {
+    plain = outcome("acme", send("a", [morning_with(`"seed":1`)]))
+    expect plain.rosters.all(roster => roster.skills is none and roster.overall_verdict is none)
+
+    report = outcome("acme", send("a", [morning_with_targets([])]))
+    expect report.rosters.map(roster => Standing { ..roster, overall_verdict: none, skills: none })
+      == plain.rosters
+    for roster in report.rosters {
+      [billing, tech] = skills_of(roster) else panic("there are two skills")
+      expect billing.skill == "billing" and tech.skill == "tech"
+      expect billing.verdict is none and tech.verdict is none
+      expect billing.calls.plus(tech.calls) == roster.calls
+      expect roster.overall_verdict == roster.verdict
+    }
+  })
+}
+
+test "a roster that is fine overall is judged by its target for tech too" with scenarios {
+  (target, verdict, share) = each(
+    (skill_target("tech", "0.8", 20), Verdict.below, 0.71),
+    (skill_target("tech", "0.75", 60), Verdict.above, 0.81),
+  )
+  with_server(() => {
+    report = outcome("acme", send("a", [morning_with_targets([target])]))
+    expect report.status is :settled
+    expect report.rosters.map(roster => roster.verdict) == [:below, verdict, :above]
+
+    tech = skills_of(report.rosters[1])[1]
+    expect is_about(report.rosters[1].on_time, 0.82)
+    expect is_about(tech.on_time, share) and tech.verdict == verdict
+  })
+}
+
+// 200 agents who have these skills take an hour of 950 English calls and 50 French ones.
+fn two_languages(take skills: List<Name>) -> Comparison {
+  var comparison = help_desk([200])
+  english = Demand {
+    skill: "english",
+    calls: [950.0],
+    handle_seconds: 60.0,
+    patience_seconds: 60.0,
+  }
+
+  comparison.forecast = Forecast {
+    interval_minutes: 60,
+    demand: [english, Demand { ..english, skill: "french", calls: [50.0] }],
+  }
+
+  comparison.teams[0].skills = skills
+  comparison
+}
+
+fn run(comparison: Comparison) -> Report { outcome("q", send("a", [compare("q", comparison)])) }
+
+test "a roster that answers no French call is below a target for French" with scenarios {
+  var comparison = two_languages(["english"])
+  with_server(() => {
+    expect run(comparison).rosters[0].verdict is :above
+
+    comparison.skill_targets = [SkillTarget { skill: "french", share: 0.5, within_seconds: 20 }]
+    roster = run(comparison).rosters[0]
+    french = skills_of(roster)[1]
+    expect roster.verdict is :below and french.verdict == :below
+    expect french.calls.answered == 0 and french.on_time?.share == 0
+  })
+}
+
+test "a roster keeps running while one skill is too close" with scenarios {
+  var comparison = two_languages(["english", "french"])
+  comparison.skill_targets = [SkillTarget { skill: "french", share: 0.99, within_seconds: 20 }]
+  with_server(() => {
+    short = run(Comparison { ..comparison, max_days: 200 })
+    close = short.rosters[0]
+    expect short.status is :out_of_days and close.days == 200 and close.verdict is :too_close
+    expect close.overall_verdict == :above and skills_of(close)[1].verdict == :too_close
+
+    long = run(comparison)
+    expect long.status is :settled and long.rosters[0].verdict is :above
+    expect skills_of(long.rosters[0])[1].verdict == :above
+  })
+}
+
+fn expect_invalid(request: Text, reason: Str) {
+  lines = send("a", [request, ping])
+  expect json.decode<Reply>(lines[0]) is :error(problem)
+    and problem.code is :invalid
+    and problem.message.contains(reason)
+  expect lines[1..] == [pong]
+}
+
+test "a bad skill target is explained, and the connection carries on" with scenarios {
+  tech = skill_target("tech", "0.8", 20)
+  (request, reason) = each(
+    (morning_with_targets([skill_target("sales", "0.8", 20)]), "sales isn't in the forecast"),
+    (morning_with_targets([tech, tech]), "tech is listed twice"),
+    (morning_with_targets([tech]).replace("20, 35, 40, 30", "0, 0, 0, 0"), "tech has no calls"),
+    (morning_with_targets([skill_target("tech", "1", 20)]), "skill_targets[0].share"),
+    (morning_with_targets([skill_target("tech", "0", 20)]), "skill_targets[0].share"),
+    (morning_with_targets([skill_target("tech", "0.8", 86_401)]), "[0].within_seconds"),
+    (morning_with(`"skill_targets":null`), "skill_targets"),
+  )
+  with_server(() => expect_invalid(request, reason))
 }
 
 test "clients that run several comparisons at once get what each gives alone" with scenarios {

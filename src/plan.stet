@@ -1,6 +1,6 @@
 // A comparison as a client describes it, and the checked plan that is made from it.
 import json { Json }
-import ./evidence { Target }
+import ./evidence { Target, TargetCount }
 import ./forecast { Forecast, Milliseconds, Name, minutes }
 import ./routing { Crew }
 
@@ -21,19 +21,28 @@ pub data Team { name: Name, skills: List<Name> }
 pub data Shift { team: Name, agents: AgentCount, start_minute: Minute, end_minute: Minute }
 pub data Roster { name: Name, shifts: Shifts }
 pub data Goal { share: Target, within_seconds: Seconds }
+pub data SkillTarget { skill: Name, share: Target, within_seconds: Seconds }
 
-pub data Comparison is Json {
+pub data Comparison {
   forecast: Forecast,
   teams: Teams,
   rosters: Rosters,
   target: Goal,
   max_days: DayLimit = 2000,
   seed: Int = 1,
+  skill_targets: List<SkillTarget>? = none,
 }
+
+pub Comparison is Json { null_is_none = false }
 
 // A roster whose names of teams and skills have been looked up. It has a crew for each team.
 pub data Staffing { name: Name, crews: List<Crew> }
 
+// How one skill's calls are counted and judged.
+pub data SkillGoal { target: Target?, max_wait: Milliseconds }
+
+// `skills` has an item for each of the forecast's skills, or none if the client didn't ask for
+// them.
 pub type Plan {
   pub readonly forecast: Forecast,
   pub readonly rosters: List<Staffing>,
@@ -41,7 +50,9 @@ pub type Plan {
   pub readonly max_wait: Milliseconds,
   pub readonly max_days: DayLimit,
   pub readonly seed: Int,
+  pub readonly skills: List<SkillGoal>,
 }
+  claim @skills.is_empty() or @skills.size == @forecast.demand.size
 
 pub data Mistake { message: Text }
 
@@ -63,11 +74,14 @@ pub fn Plan.new(comparison: Comparison) -> Plan fails Mistake {
     }
   }
 
-  Comparison { forecast, teams, rosters, target, max_days, seed } = comparison
+  claim if succeeds { are_goals_of(result.skills, comparison) }
+
+  Comparison { forecast, teams, rosters, target, max_days, seed, skill_targets } = comparison
   check_distinct("team", teams.map(team => team.name))
   check_distinct("roster", rosters.map(roster => roster.name))
   for team in teams { check_team(team, forecast) }
   for roster in rosters { check_roster(roster, teams, forecast.open_minutes()) }
+  if skill_targets is some(targets) { check_skill_targets(targets, forecast) }
 
   Plan {
     forecast,
@@ -78,14 +92,18 @@ pub fn Plan.new(comparison: Comparison) -> Plan fails Mistake {
     max_wait: target.within_seconds * 1000,
     max_days,
     seed,
+    skills: skill_goals(comparison),
   }
 }
+
+pub fn Plan.targets(self) -> TargetCount { 1 + @skills.count(goal => goal.target is not none) }
 
 spec fn is_valid(comparison: Comparison) -> Bool {
   Comparison { forecast, teams, rosters, .. } = comparison
   are_distinct(teams.map(team => team.name))
     and are_distinct(rosters.map(roster => roster.name))
     and (every team in teams { is_valid_team(team, forecast) })
+    and (comparison.skill_targets is not some(targets) or are_valid_targets(targets, forecast))
     and every roster in rosters {
       is_valid_roster(roster, teams, forecast.demand[0].calls.size * forecast.interval_minutes)
     }
@@ -107,6 +125,33 @@ spec fn is_valid_roster(roster: Roster, teams: [Team], open_minutes: Int) -> Boo
   roster.shifts.sum(shift => Int(shift.agents)) <= 20_000 and every shift in roster.shifts {
     shift.start_minute < shift.end_minute <= open_minutes
       and any team in teams { team.name == shift.team }
+  }
+}
+
+spec fn are_valid_targets(targets: [SkillTarget], forecast: Forecast) -> Bool {
+  are_distinct(targets.map(target => target.skill)) and every target in targets {
+    any line in forecast.demand {
+      line.skill == target.skill and any calls in line.calls { calls > 0.0 }
+    }
+  }
+}
+
+spec fn are_goals_of(goals: [SkillGoal], comparison: Comparison) -> Bool {
+  targets = comparison.skill_targets else return goals.is_empty()
+  goals.size == comparison.forecast.demand.size and every i, line in comparison.forecast.demand {
+    is_goal_of(goals[i], line.skill, targets, comparison.target)
+  }
+}
+
+spec fn is_goal_of(goal: SkillGoal, skill: Name, targets: [SkillTarget], overall: Goal) -> Bool {
+  if every target in targets { target.skill != skill } {
+    return goal.target is none and goal.max_wait == overall.within_seconds * 1000
+  }
+
+  every target in targets {
+    if target.skill == skill {
+      goal.target == target.share and goal.max_wait == target.within_seconds * 1000
+    }
   }
 }
 
@@ -147,6 +192,16 @@ fn crew_of(team: Team, roster: Roster, forecast: Forecast) -> Crew {
   Crew { has_skill, shifts }
 }
 
+fn skill_goals(comparison: Comparison) -> List<SkillGoal> {
+  targets = comparison.skill_targets else return []
+  comparison.forecast.demand.map(line => {
+    match targets.first_where(target => target.skill == line.skill) {
+      some(own) => SkillGoal { target: own.share, max_wait: own.within_seconds * 1000 }
+      none => SkillGoal { target: none, max_wait: comparison.target.within_seconds * 1000 }
+    }
+  })
+}
+
 fn check_distinct(kind: Str, names: [Name]) {
   claim succeeds == are_distinct(names)
 
@@ -164,6 +219,20 @@ fn check_team(team: Team, forecast: Forecast) {
   for skill in team.skills {
     if not forecast.demand.any(line => line.skill == skill) {
       fail Mistake { message: "team {team.name}: skill {skill} isn't in the forecast" }
+    }
+  }
+}
+
+// A target for a skill that nobody calls for could never be met.
+fn check_skill_targets(targets: [SkillTarget], forecast: Forecast) {
+  claim succeeds == are_valid_targets(targets, forecast)
+
+  check_distinct("skill_targets: skill", targets.map(target => target.skill))
+  for target in targets {
+    line = forecast.demand.first_where(each => each.skill == target.skill)
+      else fail Mistake { message: "skill_targets: skill {target.skill} isn't in the forecast" }
+    if not line.calls.any(calls => calls > 0.0) {
+      fail Mistake { message: "skill_targets: skill {target.skill} has no calls in the forecast" }
     }
   }
 }

@@ -1,5 +1,5 @@
 import ./forecast { Demand }
-import ./samples { help_desk }
+import ./samples { help_desk, three_lines }
 
 test "each team becomes a crew, with its own skills and shifts" {
   var comparison = help_desk([3])
@@ -56,4 +56,31 @@ test "a roster has to fit the day and the limit on agents" {
     == "roster with-3: a shift ends after the lines close, at minute 60"
   expect refusal(c => c.rosters[1].shifts.push(c.rosters[0].shifts[0]))
     == "roster with-20000: it has more than 20000 agents"
+}
+
+const sales_target = SkillTarget { skill: "sales", share: 0.5, within_seconds: 60 }
+
+test "a skill is counted by its own seconds, or by the overall target's" {
+  plan = Plan(Comparison { ..three_lines([3]), skill_targets: [sales_target] })
+  expect plan.targets() == 2
+  expect plan.skills == [
+    SkillGoal { target: none, max_wait: 20_000 },
+    SkillGoal { target: 0.5, max_wait: 60_000 },
+    SkillGoal { target: none, max_wait: 20_000 },
+  ]
+}
+
+test "a skill target has to be the only one for a skill that has calls" {
+  tech = SkillTarget { ..sales_target, skill: "tech" }
+  expect refusal(c => c.skill_targets = [sales_target])
+    == "skill_targets: skill sales isn't in the forecast"
+  expect refusal(c => c.skill_targets = [tech, tech]) == "skill_targets: skill tech is listed twice"
+  expect refusal(c => {
+    line = c.forecast.demand[0]
+    c.skill_targets = [tech, sales_target]
+    c.forecast = Forecast {
+      interval_minutes: 30,
+      demand: [line, Demand { ..line, skill: "sales", calls: [0.0, 0.0] }],
+    }
+  }) == "skill_targets: skill sales has no calls in the forecast"
 }

@@ -21,3 +21,20 @@ pub fn help_desk(agent_counts: [Int]) -> Comparison {
     target: Goal { share: 0.8, within_seconds: 20 },
   }
 }
+
+// The help desk's agents also take `sales` calls, and nobody takes the rare `legal` ones.
+pub fn three_lines(agent_counts: [Int]) -> Comparison {
+  var comparison = help_desk(agent_counts)
+  tech = comparison.forecast.demand[0]
+  comparison.forecast = Forecast {
+    interval_minutes: 30,
+    demand: [
+      tech,
+      Demand { ..tech, skill: "sales", calls: [15.0, 0.0], handle_seconds: 60.0 },
+      Demand { ..tech, skill: "legal", calls: [0.0, 0.5] },
+    ],
+  }
+
+  comparison.teams[0].skills.push("sales")
+  comparison
+}

@@ -1,51 +1,56 @@
 // Runs a comparison day by day, and spends each day only on the rosters that are still too close.
 import json { Json }
-import ./evidence { Estimate, Evidence, Verdict }
+import ./evidence { Estimate, Verdict }
 import ./forecast { Caller, is_in_order, minutes }
 import ./plan { Plan, Staffing }
 import ./routing
+import ./score { Score, SkillStanding }
 import ./tally { Tally }
 
+// It has `overall_verdict` and `skills` only if the client asked for a result by skill.
 pub data Standing is Json {
   name: Text,
   verdict: Verdict,
   days: Size,
   on_time: Estimate?,
   calls: Tally,
+  overall_verdict: Verdict?,
+  skills: List<SkillStanding>?,
 }
 
-// `evidence` has an item for each of the plan's rosters.
-pub type Trial { plan: Frozen<Plan>, pub readonly days: Size = 0, evidence: List<Evidence> }
-  claim @evidence.size == @plan.rosters.size
+// `scores` has an item for each of the plan's rosters.
+pub type Trial { plan: Frozen<Plan>, pub readonly days: Size = 0, scores: List<Score> }
+  claim @scores.size == @plan.rosters.size
   claim @days <= @plan.max_days
   // No roster misses a day unless it has its verdict.
-  claim every each in @evidence {
-    each.days == @days or (each.days < @days and each.verdict(@plan.target) is not :too_close)
+  claim every each in @scores {
+    each.overall.days == @days
+      or (each.overall.days < @days and each.verdict(@plan) is not :too_close)
   }
   // Neither a roster's rivals nor the pauses have any bearing on its numbers.
-  claim every i, each in @evidence { each == run_alone(@plan, @plan.rosters[i], @days) }
+  claim every i, each in @scores { each == run_alone(@plan, @plan.rosters[i], @days) }
   // No day is run once every roster has its verdict.
-  claim @days == 0 or any each in @evidence { each.days == @days }
+  claim @days == 0 or any each in @scores { each.overall.days == @days }
 
 // What one roster has to show after this many days, when it stops at its first verdict.
-spec fn run_alone(plan: Plan, roster: Staffing, days: Size) -> Evidence {
-  if days == 0 { return Evidence.new() }
+spec fn run_alone(plan: Plan, roster: Staffing, days: Size) -> Score {
+  if days == 0 { return Score.new(plan) }
   before = run_alone(plan, roster, days - 1)
-  if before.verdict(plan.target) is not :too_close { return before }
-  before.with_day(play(plan, roster, plan.forecast.callers(plan.seed, days - 1)))
+  if before.verdict(plan) is not :too_close { return before }
+  play(plan, roster, before, plan.forecast.callers(plan.seed, days - 1))
 }
 
 pub fn Trial.new(take plan: Plan) -> Trial {
   claim identical(result.plan.value, old plan) and result.days == 0
 
-  evidence = List.filled(plan.rosters.size, Evidence.new())
-  Trial { plan: Frozen.of(plan), evidence }
+  scores = List.filled(plan.rosters.size, Score.new(plan))
+  Trial { plan: Frozen.of(plan), scores }
 }
 
 pub fn Trial.is_settled(self) -> Bool {
-  claim result == every each in @evidence { each.verdict(@plan.target) is not :too_close }
+  claim result == every each in @scores { each.verdict(@plan) is not :too_close }
 
-  @evidence.all(each => each.verdict(@plan.target) is not :too_close)
+  @scores.all(each => each.verdict(@plan) is not :too_close)
 }
 
 pub fn Trial.is_over(self) -> Bool {
@@ -84,17 +89,20 @@ pub fn Trial.advanced(take self, effort: Int) -> Trial {
 // Returns the effort that the day took.
 fn Trial.run_day(edit self) -> Int {
   require @days < @plan.max_days
-  proved require any each in @evidence { each.verdict(@plan.target) is :too_close }
+  proved require any each in @scores { each.verdict(@plan) is :too_close }
 
   claim @days == old @days + 1
   claim identical(@plan, old @plan)
 
   // Every close roster faces this day's callers, and the others stay as they were.
-  claim every i, before in old @evidence {
-    @evidence[i]
-      == if before.verdict(@plan.target) is :too_close {
-        before.with_day(
-          play(@plan, @plan.rosters[i], @plan.forecast.callers(@plan.seed, before.days))
+  claim every i, before in old @scores {
+    @scores[i]
+      == if before.verdict(@plan) is :too_close {
+        play(
+          @plan,
+          @plan.rosters[i],
+          before,
+          @plan.forecast.callers(@plan.seed, before.overall.days),
         )
       } else {
         before
@@ -104,63 +112,68 @@ fn Trial.run_day(edit self) -> Int {
   callers = @plan.forecast.callers(@plan.seed, @days)
   var effort = callers.size + @plan.forecast.demand.size * @plan.forecast.intervals()
   for i, roster in @plan.rosters {
-    invariant @evidence.size == @plan.rosters.size
-    invariant every k in i..@evidence.size { @evidence[k] == (old @evidence)[k] }
-    invariant every k, before in (old @evidence)[..i] {
-      @evidence[k]
-        == if before.verdict(@plan.target) is :too_close {
-          before.with_day(play(@plan, @plan.rosters[k], callers))
+    invariant @scores.size == @plan.rosters.size
+    invariant every k in i..@scores.size { @scores[k] == (old @scores)[k] }
+    invariant every k, before in (old @scores)[..i] {
+      @scores[k]
+        == if before.verdict(@plan) is :too_close {
+          play(@plan, @plan.rosters[k], before, callers)
         } else {
           before
         }
     }
 
     invariant every k in 0..i {
-      if (old @evidence)[k].verdict(@plan.target) is :too_close { @evidence[k].days == @days + 1 }
+      if (old @scores)[k].verdict(@plan) is :too_close { @scores[k].overall.days == @days + 1 }
     }
 
-    if @evidence[i].verdict(@plan.target) is not :too_close { continue }
-    @evidence[i] = @evidence[i].with_day(play(@plan, roster, callers))
-    effort += callers.size + setup_effort(roster)
+    if @scores[i].verdict(@plan) is not :too_close { continue }
+    @scores[i] = play(@plan, roster, @scores[i], callers)
+    effort += callers.size + setup_effort(roster) + scoring_effort(@plan)
   }
 
   @days += 1
   effort
 }
 
-fn play(plan: Plan, roster: Staffing, callers: [Caller]) -> Tally {
+// Returns the roster's score after one more day.
+fn play(plan: Plan, roster: Staffing, before: Score, callers: [Caller]) -> Score {
   proved require is_in_order(callers)
 
-  claim result.offered == callers.size
+  claim result.overall.total.offered == before.overall.total.offered + callers.size
 
   spec closing = plan.forecast.demand[0].calls.size * plan.forecast.interval_minutes * 60_000
-  claim result == Tally.of(routing.serve(roster.crews, callers, closing), plan.max_wait)
+  claim result == before.with_day(plan, callers, routing.serve(roster.crews, callers, closing))
 
-  Tally.of(
-    routing.serve(roster.crews, callers, minutes(plan.forecast.open_minutes())),
-    plan.max_wait,
-  )
+  outcomes = routing.serve(roster.crews, callers, minutes(plan.forecast.open_minutes()))
+  before.with_day(plan, callers, outcomes)
 }
 
 fn setup_effort(roster: Staffing) -> Int {
   roster.crews.sum(crew => 1 + crew.shifts.sum(shift => 1 + shift.agents))
 }
 
+// Judging a skill takes about as long as serving a few callers.
+fn scoring_effort(plan: Plan) -> Int { 4 * plan.skills.size }
+
 pub fn Trial.standings(self) -> List<Standing> {
   claim result.size == @plan.rosters.size
   claim every i, standing in result {
     standing.name == @plan.rosters[i].name
-      and standing.days == @evidence[i].days
-      and standing.calls == @evidence[i].total
-      and standing.on_time == @evidence[i].estimate()
-      and standing.verdict == @evidence[i].verdict(@plan.target)
+      and standing.days == @scores[i].overall.days
+      and standing.calls == @scores[i].overall.total
+      and standing.on_time == @scores[i].overall.estimate()
+      and standing.verdict == @scores[i].verdict(@plan)
   }
 
-  List.filled_by(@evidence.size, i => Standing {
+  is_by_skill = not @plan.skills.is_empty()
+  List.filled_by(@scores.size, i => Standing {
     name: @plan.rosters[i].name,
-    verdict: @evidence[i].verdict(@plan.target),
-    days: @evidence[i].days,
-    on_time: @evidence[i].estimate(),
-    calls: @evidence[i].total,
+    verdict: @scores[i].verdict(@plan),
+    days: @scores[i].overall.days,
+    on_time: @scores[i].overall.estimate(),
+    calls: @scores[i].overall.total,
+    overall_verdict: if is_by_skill { @scores[i].overall.verdict(@plan.target) } else { none },
+    skills: if is_by_skill { @scores[i].skill_standings(@plan) } else { none },
   })
 }

@@ -1,6 +1,7 @@
-import ./forecast { Demand, Forecast }
-import ./plan { Comparison, Goal }
-import ./samples { help_desk }
+import ./evidence { Target }
+import ./forecast { Demand, Forecast, Name }
+import ./plan { Comparison, Goal, SkillTarget }
+import ./samples { help_desk, three_lines }
 
 fn finished(comparison: Comparison, effort: Int = 10_000) -> Trial {
   var trial = Trial(Plan(comparison))
@@ -91,4 +92,57 @@ test "a quiet line that is exactly on target gets a verdict for at most 1 seed i
   }
 
   expect verdicts <= 20
+}
+
+// In the long run, this roster answers 73% of all calls on time, and 82% of those for sales.
+test "a roster runs until it clearly meets every target, or clearly misses one" {
+  (overall, sales, verdicts) = each<(Target, Target, Text)>(
+    (0.3, 0.3, "above: above above"),
+    (0.3, 0.99, "below: above below"),
+    (0.73, 0.99, "below: too_close below"),
+    (0.99, 0.82, "below: below too_close"),
+    (0.3, 0.82, "too_close: above too_close"),
+    (0.73, 0.3, "too_close: too_close above"),
+  )
+  comparison = Comparison {
+    ..three_lines([3]),
+    target: Goal { share: overall, within_seconds: 20 },
+    skill_targets: [SkillTarget { skill: "sales", share: sales, within_seconds: 20 }],
+    max_days: 100,
+  }
+
+  standing = finished(comparison).standings()[0]
+  skills = standing.skills else panic("they were asked for")
+  own = [standing.overall_verdict] + skills.map(skill => skill.verdict)
+  expect "{standing.verdict.name}: {own.filter_map(each => each?.name).join(" ")}" == verdicts
+  expect (standing.days == 100) == (standing.verdict is :too_close)
+}
+
+// Nobody waits, and the agents all leave after 3 of the 60 minutes, so each share is exactly 5%.
+test "64 quiet skills that are exactly on target get a verdict for at most 1 seed in 100" {
+  set_time_limit(120s)
+  names: List<Name> = List.filled_by<Name>(64, n => "{n}")
+  var comparison = help_desk([64])
+  comparison.rosters[0].shifts[0].end_minute = 3
+  comparison.teams[0].skills = names
+  comparison.target.share = 0.01
+  comparison.skill_targets =
+    names.map(skill => SkillTarget { skill, share: 0.05, within_seconds: 0 })
+  comparison.max_days = 300
+  comparison.forecast = Forecast {
+    interval_minutes: 60,
+    demand: names.map(skill => Demand {
+      skill,
+      calls: [1.0],
+      handle_seconds: 1.0,
+      patience_seconds: 0.0,
+    }),
+  }
+
+  var verdicts = 0
+  for seed in 0..400 {
+    if finished(Comparison { ..comparison, seed }).is_settled() { verdicts += 1 }
+  }
+
+  expect verdicts <= 4
 }
