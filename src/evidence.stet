@@ -72,12 +72,16 @@ pub fn Evidence.estimate(self) -> Estimate? {
     2 * (range.share.units * @total.offered - 10_000 * @total.on_time).abs() <= @total.offered
   }
 
-  if @total.offered == 0 { return none }
   Estimate {
-    share: @share(:half_even),
+    share: try on_time_share(@total),
     low: max(@share(:down) - @margin(toward: 0.0), 0),
     high: min(@share(:up) + @margin(toward: 1.0), 1),
   }
+}
+
+// Returns none if nobody called.
+pub fn on_time_share(calls: Tally) -> Fraction? {
+  Fraction.from_ratio(calls.on_time, calls.offered, :half_even)
 }
 
 fn Evidence.share(self, rounding: Round) -> Fraction {

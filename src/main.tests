@@ -6,10 +6,11 @@ import tasks
 import server/scenarios { checkpoint, send_sigterm, wait, write_bytes, write_bytes_until }
 import ./evidence { Estimate, Verdict }
 import ./forecast { Demand, ExpectedCalls, Forecast, Name }
-import ./plan { Comparison, Plan, SkillTarget }
+import ./plan { Comparison, PeriodMinutes, Plan, SkillTarget }
 import ./protocol { Reply, Report, Request, Submission }
 import ./samples { help_desk }
-import ./score { SkillStanding }
+import ./score { Period, SkillStanding }
+import ./tally { Tally }
 import ./trial { Standing, Trial }
 
 fn with_server(scenario: fn()) {
@@ -225,6 +226,109 @@ test "a bad skill target is explained, and the connection carries on" with scena
   with_server(() => expect_invalid(request, reason))
 }
 
+fn periods_of(skill: SkillStanding) -> List<Period> {
+  skill.periods else panic("the result has periods")
+}
+
+fn expect_periods_add_up(report: Report) {
+  for roster in report.rosters {
+    for skill in skills_of(roster) {
+      expect Tally.sum(periods_of(skill).map(period => period.calls)) == skill.calls
+    }
+  }
+}
+
+test "periods are only in the last result, and change nothing else" with scenarios {
+  (length, starts) = each<(Int, List<Int>)>((100, [0, 100, 200]), (1440, [0]))
+  with_server(() => {
+    lines = send("a", [morning_with("\"period_minutes\":{length}")])
+    expect lines.size > 1
+    for line in lines[..lines.size - 1] {
+      expect line.contains(`"skills"`) and not line.contains("periods")
+    }
+
+    var report = outcome("acme", lines)
+    expect_periods_add_up(report)
+    for edit roster in report.rosters {
+      skills = skills_of(roster)
+      expect skills.all(skill => periods_of(skill).map(period => period.start_minute) == starts)
+      roster.skills = skills.map(skill => SkillStanding { ..skill, periods: none })
+    }
+
+    expect report == outcome("acme", send("a", [morning_with_targets([])]))
+  })
+}
+
+test "a caller counts in the period of their arrival, by their skill's seconds" with scenarios {
+  var comparison = help_desk([1000])
+  comparison.forecast = Forecast {
+    interval_minutes: 60,
+    demand: [
+      Demand {
+        skill: "tech",
+        calls: [60.0, 0.0],
+        handle_seconds: 60.0,
+        patience_seconds: 86_400.0,
+      },
+    ],
+  }
+
+  comparison.rosters[0].shifts[0].start_minute = 60
+  comparison.rosters[0].shifts[0].end_minute = 120
+  comparison.target.share = 0.5
+  comparison.skill_targets = [SkillTarget { skill: "tech", share: 0.5, within_seconds: 3600 }]
+  comparison.period_minutes = 60
+  with_server(() => {
+    lines = send("a", [compare("q", comparison)])
+    roster = outcome("q", lines).rosters[0]
+    expect roster.verdict is :below and roster.on_time is some(range) and range.share < 0.02
+
+    tech = skills_of(roster)[0]
+    expect tech.calls.on_time == tech.calls.answered
+    expect tech.on_time is some(own) and own.share > 0.95
+    expect periods_of(tech)[0]
+      == Period { start_minute: 0, share: tech.on_time?.share, calls: tech.calls }
+    expect lines[lines.size - 1].ends_with(
+      `,{"start_minute":60,`
+        + `"calls":{"offered":0,"answered":0,"on_time":0,"hung_up":0,"still_waiting":0}}]}]}]}`
+    )
+  })
+}
+
+test "a period is from 1 to 1,440 whole minutes" with scenarios {
+  length = each("0", "1441", "1.5", "null")
+  with_server(() => expect_invalid(morning_with("\"period_minutes\":{length}"), "period_minutes"))
+}
+
+// It has 25 rosters and 4 skills.
+fn day_of(open_minutes: Int, length: PeriodMinutes) -> Comparison {
+  comparison = help_desk(List.filled_by(25, n => n))
+  line = Demand {
+    ..comparison.forecast.demand[0],
+    calls: List.filled<ExpectedCalls>(open_minutes, 1.0),
+  }
+
+  Comparison {
+    ..comparison,
+    forecast: Forecast {
+      interval_minutes: 1,
+      demand: ["tech", "b", "c", "d"].map(skill => Demand { ..line, skill }),
+    },
+    max_days: 1,
+    period_minutes: length,
+  }
+}
+
+test "a result may have 10,000 periods, and no more" with scenarios {
+  length: PeriodMinutes = each(1, 2)
+  with_server(() => {
+    report = run(day_of(100 * length, length))
+    expect report.rosters.sum(roster => skills_of(roster).sum(skill => periods_of(skill).size))
+      == 10_000
+    expect_invalid(compare("q", day_of(100 * length + 1, length)), "periods is 10100")
+  })
+}
+
 test "clients that run several comparisons at once get what each gives alone" with scenarios {
   // Both clients use the same ids, for different comparisons.
   requests = List.filled_by(2, client => {
@@ -278,6 +382,16 @@ test "a cancel ends one comparison with its results so far, and frees its id" wi
 
     expect send("a", [cancel])[0].contains(`"code":"not_running"`)
     expect outcome("long", send("a", [compare("long", help_desk([1]))])).status is :settled
+  })
+}
+
+test "a comparison that is ended early has its periods" with scenarios {
+  (line, status) = each((cancel, "canceled"), ("", "disconnected"))
+  with_server(() => {
+    lines = send("a", [compare("long", Comparison { ..endless(), period_minutes: 600 }), line])
+    report = outcome("long", lines)
+    expect report.status.name == status and periods_of(skills_of(report.rosters[0])[0]).size == 3
+    expect lines.count(reply => reply.contains("periods")) == 1
   })
 }
 

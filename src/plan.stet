@@ -8,10 +8,12 @@ const max_teams = 64
 const max_rosters = 32
 const max_shifts = 2000
 const max_agents = 20_000
+const max_periods = 10_000  // in a whole result
 
 pub type DayLimit = Int where 1 <= it <= 100_000
 type Seconds = Int where 0 <= it <= 86_400
 type Minute = Int where 0 <= it <= 1440
+pub type PeriodMinutes = Int where 1 <= it <= 1440
 type AgentCount = Int where 0 <= it <= max_agents
 type Teams = List<Team> where 1 <= it.size <= max_teams
 type Rosters = List<Roster> where 1 <= it.size <= max_rosters
@@ -31,6 +33,7 @@ pub data Comparison {
   max_days: DayLimit = 2000,
   seed: Int = 1,
   skill_targets: List<SkillTarget>? = none,
+  period_minutes: PeriodMinutes? = none,
 }
 
 pub Comparison is Json { null_is_none = false }
@@ -51,6 +54,7 @@ pub type Plan {
   pub readonly max_days: DayLimit,
   pub readonly seed: Int,
   pub readonly skills: List<SkillGoal>,
+  pub readonly period_minutes: PeriodMinutes?,
 }
   claim @skills.is_empty() or @skills.size == @forecast.demand.size
 
@@ -66,6 +70,7 @@ pub fn Plan.new(comparison: Comparison) -> Plan fails Mistake {
       and result.max_wait == comparison.target.within_seconds * 1000
       and result.max_days == comparison.max_days
       and result.seed == comparison.seed
+      and result.period_minutes == comparison.period_minutes
   }
 
   claim if succeeds {
@@ -76,12 +81,14 @@ pub fn Plan.new(comparison: Comparison) -> Plan fails Mistake {
 
   claim if succeeds { are_goals_of(result.skills, comparison) }
 
-  Comparison { forecast, teams, rosters, target, max_days, seed, skill_targets } = comparison
+  Comparison { forecast, teams, rosters, target, max_days, seed, skill_targets, period_minutes } =
+    comparison
   check_distinct("team", teams.map(team => team.name))
   check_distinct("roster", rosters.map(roster => roster.name))
   for team in teams { check_team(team, forecast) }
   for roster in rosters { check_roster(roster, teams, forecast.open_minutes()) }
   if skill_targets is some(targets) { check_skill_targets(targets, forecast) }
+  if period_minutes is some(length) { check_periods(length, rosters.size, forecast) }
 
   Plan {
     forecast,
@@ -93,10 +100,16 @@ pub fn Plan.new(comparison: Comparison) -> Plan fails Mistake {
     max_days,
     seed,
     skills: skill_goals(comparison),
+    period_minutes,
   }
 }
 
 pub fn Plan.targets(self) -> TargetCount { 1 + @skills.count(goal => goal.target is not none) }
+
+// Without `period_minutes`, the whole day is counted as one period, which isn't shown.
+pub fn Plan.period_length(self) -> PeriodMinutes { @period_minutes else 1440 }
+
+pub fn Plan.periods(self) -> Size { @forecast.open_minutes().ceil_div(@period_length()) }
 
 spec fn is_valid(comparison: Comparison) -> Bool {
   Comparison { forecast, teams, rosters, .. } = comparison
@@ -104,6 +117,7 @@ spec fn is_valid(comparison: Comparison) -> Bool {
     and are_distinct(rosters.map(roster => roster.name))
     and (every team in teams { is_valid_team(team, forecast) })
     and (comparison.skill_targets is not some(targets) or are_valid_targets(targets, forecast))
+    and (comparison.period_minutes is not some(length) or has_room(length, rosters.size, forecast))
     and every roster in rosters {
       is_valid_roster(roster, teams, forecast.demand[0].calls.size * forecast.interval_minutes)
     }
@@ -136,8 +150,17 @@ spec fn are_valid_targets(targets: [SkillTarget], forecast: Forecast) -> Bool {
   }
 }
 
+spec fn has_room(length: PeriodMinutes, rosters: Int, forecast: Forecast) -> Bool {
+  periods = (forecast.demand[0].calls.size * forecast.interval_minutes + length - 1) / length
+  rosters * forecast.demand.size * periods <= 10_000
+}
+
 spec fn are_goals_of(goals: [SkillGoal], comparison: Comparison) -> Bool {
-  targets = comparison.skill_targets else return goals.is_empty()
+  if comparison.skill_targets is none and comparison.period_minutes is none {
+    return goals.is_empty()
+  }
+
+  targets = comparison.skill_targets else []
   goals.size == comparison.forecast.demand.size and every i, line in comparison.forecast.demand {
     is_goal_of(goals[i], line.skill, targets, comparison.target)
   }
@@ -193,7 +216,8 @@ fn crew_of(team: Team, roster: Roster, forecast: Forecast) -> Crew {
 }
 
 fn skill_goals(comparison: Comparison) -> List<SkillGoal> {
-  targets = comparison.skill_targets else return []
+  if comparison.skill_targets is none and comparison.period_minutes is none { return [] }
+  targets = comparison.skill_targets else []
   comparison.forecast.demand.map(line => {
     match targets.first_where(target => target.skill == line.skill) {
       some(own) => SkillGoal { target: own.share, max_wait: own.within_seconds * 1000 }
@@ -233,6 +257,18 @@ fn check_skill_targets(targets: [SkillTarget], forecast: Forecast) {
       else fail Mistake { message: "skill_targets: skill {target.skill} isn't in the forecast" }
     if not line.calls.any(calls => calls > 0.0) {
       fail Mistake { message: "skill_targets: skill {target.skill} has no calls in the forecast" }
+    }
+  }
+}
+
+fn check_periods(length: PeriodMinutes, rosters: Size, forecast: Forecast) {
+  claim succeeds == has_room(length, rosters, forecast)
+
+  periods = rosters * forecast.demand.size * forecast.open_minutes().ceil_div(length)
+  if periods > max_periods {
+    fail Mistake {
+      message: "period_minutes: rosters times skills times periods is {periods}, "
+        + "and may be at most {max_periods}",
     }
   }
 }

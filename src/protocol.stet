@@ -3,6 +3,7 @@ import format
 import json { Json }
 import ./forecast { Name }
 import ./plan { Comparison }
+import ./score { SkillStanding }
 import ./trial { Standing, Trial }
 
 pub const max_line_size = 1 << 20
@@ -16,6 +17,7 @@ pub data Reference is Json { id: Name }
 pub type Reply = result(Report) | pong(Reference) | error(Problem)
 pub Reply is Json { tag = :member("type") }
 
+// A running report has its periods too, since a cancel may make it the last one. See `as_sent`.
 pub data Report { id: Text, status: Status, days: Size, rosters: List<Standing> }
 
 // Any status but `running` marks a comparison's last reply.
@@ -38,6 +40,17 @@ pub fn Report.of(id: Str, trial: Trial) -> Report {
 
 fn status_of(trial: Trial) -> Status {
   if trial.is_settled() { :settled } else if trial.is_over() { :out_of_days } else { :running }
+}
+
+// To keep progress small, only a last result is sent with its periods.
+pub fn Report.as_sent(self) -> Report {
+  if @status is not :running { return self }
+  Report { ..self, rosters: @rosters.map(roster => without_periods(roster)) }
+}
+
+fn without_periods(roster: Standing) -> Standing {
+  skills = roster.skills else return roster
+  Standing { ..roster, skills: skills.map(skill => SkillStanding { ..skill, periods: none }) }
 }
 
 pub fn Reply.line(self) -> Text { "{json.encode(self)}\n" }

@@ -142,10 +142,10 @@ fn send_reports(edit connection: listener.Connection) {
   claim before listener.Connection.send(_, line) {
     last take_reports returned reports
       and reports.get(listener.Connection.send.calls.size) is some(report)
-      and line == Reply.result(report).line().bytes
+      and line == Reply.result(report.as_sent()).line().bytes
   }
 
-  for report in take_reports() { connection.send(Reply.result(report).line()) }
+  for report in take_reports() { connection.send(Reply.result(report.as_sent()).line()) }
 
   connection.mark_idle()
 }

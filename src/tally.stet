@@ -39,6 +39,12 @@ pub fn Tally.of(outcomes: [Outcome], max_wait: Milliseconds) -> Tally {
   Tally { offered: outcomes.size, answered: on_time + late, on_time, hung_up, still_waiting }
 }
 
+pub fn Tally.sum(parts: [Tally]) -> Tally {
+  var total = Tally.new()
+  for tally in parts { total = total.plus(tally) }
+  total
+}
+
 pub fn Tally.plus(self, other: Tally) -> Tally {
   claim result.offered == @offered + other.offered
   claim result.answered == @answered + other.answered

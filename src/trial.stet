@@ -153,8 +153,8 @@ fn setup_effort(roster: Staffing) -> Int {
   roster.crews.sum(crew => 1 + crew.shifts.sum(shift => 1 + shift.agents))
 }
 
-// Judging a skill takes about as long as serving a few callers.
-fn scoring_effort(plan: Plan) -> Int { 4 * plan.skills.size }
+// Judging a skill takes about as long as serving a few callers, and adding up a period takes less.
+fn scoring_effort(plan: Plan) -> Int { plan.skills.size * (4 + plan.periods()) }
 
 pub fn Trial.standings(self) -> List<Standing> {
   claim result.size == @plan.rosters.size

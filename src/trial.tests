@@ -1,6 +1,6 @@
 import ./evidence { Target }
 import ./forecast { Demand, Forecast, Name }
-import ./plan { Comparison, Goal, SkillTarget }
+import ./plan { Comparison, Goal, PeriodMinutes, SkillTarget }
 import ./samples { help_desk, three_lines }
 
 fn finished(comparison: Comparison, effort: Int = 10_000) -> Trial {
@@ -116,6 +116,17 @@ test "a roster runs until it clearly meets every target, or clearly misses one" 
   own = [standing.overall_verdict] + skills.map(skill => skill.verdict)
   expect "{standing.verdict.name}: {own.filter_map(each => each?.name).join(" ")}" == verdicts
   expect (standing.days == 100) == (standing.verdict is :too_close)
+}
+
+test "over the same days, skill targets and periods leave a roster's own counts alone" (
+  seed: Int,
+  length: PeriodMinutes?,
+) {
+  plain = Comparison { ..three_lines([2, 3]), seed, max_days: 3 }
+  target = SkillTarget { skill: "sales", share: 0.5, within_seconds: 90 }
+  detailed = Comparison { ..plain, skill_targets: [target], period_minutes: length }
+  expect finished(detailed).standings().map(each => (each.days, each.calls))
+    == finished(plain).standings().map(each => (each.days, each.calls))
 }
 
 // Nobody waits, and the agents all leave after 3 of the 60 minutes, so each share is exactly 5%.
