@@ -4,7 +4,8 @@ import collections
 import socket
 import time
 
-from support.harness import ENDLESS, QUICK, Client, becomes_idle, help_desk, server
+from support.harness import DETAILED, ENDLESS, QUICK, Client, server
+from support.harness import becomes_idle, count_periods, help_desk
 
 with server() as process:
     # A quick comparison overtakes a long one, and only its own connection can cancel that.
@@ -51,6 +52,24 @@ with server() as process:
         last = client.next_ending()
         assert last.get("status") == "shutdown" and last["days"] > 0, last
         assert client.receive()["code"] == "shutdown"
+    process.wait(timeout=10)
+
+# However a comparison is ended, its one last result has its periods. The client adds them up.
+with server() as process:
+    for status, end in [
+        ("canceled", lambda client: client.send("cancel", "long")),
+        ("disconnected", lambda client: client.socket.sendall(b"not a request\n")),
+        ("shutdown", lambda client: process.terminate()),
+    ]:
+        client = Client()
+        client.send("compare", "long", **DETAILED)
+        client.wait_for_progress()
+        end(client)
+        last = client.next_ending()
+        assert last["status"] == status and last["days"] > 0 and count_periods(last) == 10_000
+        client.socket.shutdown(socket.SHUT_WR)
+        assert b'"result"' not in client.lines.read()
+        client.close()
     process.wait(timeout=10)
 
 # A comparison that runs out of memory says so, and its connection carries on.

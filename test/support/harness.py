@@ -42,6 +42,23 @@ def encode(type, id, **fields):
     return json.dumps({"type": type, "id": id, **fields}, separators=(",", ":")).encode() + b"\n"
 
 
+def check_sum(parts, whole, counts):
+    for count in counts:
+        assert sum(part["calls"][count] for part in parts) == whole["calls"][count], count
+
+
+def check_parts(roster, status):
+    check_sum(roster["skills"], roster, ["offered", "answered", "hung_up", "still_waiting"])
+    for skill in roster["skills"]:
+        if "periods" in skill:
+            assert status != "running"
+            check_sum(skill["periods"], skill, skill["calls"])
+
+
+def count_periods(result):
+    return sum(len(skill["periods"]) for roster in result["rosters"] for skill in roster["skills"])
+
+
 class Client:
     def __init__(self):
         self.socket = socket.create_connection(("127.0.0.1", PORT), timeout=100)
@@ -56,6 +73,8 @@ class Client:
             calls = roster["calls"]
             assert calls["offered"] == calls["answered"] + calls["hung_up"] + calls["still_waiting"]
             assert roster["days"] == reply["days"] or roster["verdict"] != "too_close"
+            if "skills" in roster:
+                check_parts(roster, reply["status"])
         return reply
 
     def wait_for_progress(self):
@@ -100,6 +119,25 @@ def largest():
         "target": {"share": 0.8, "within_seconds": 20},
     }
 
+
+def detailed(skills, rosters, periods):
+    """Every skill has the longest name, and a target that can't be cleared."""
+    names = [str(n).ljust(128, "x") for n in range(skills)]
+    demand = {"calls": [1] * periods, "handle_seconds": 1, "patience_seconds": 60}
+    shift = {"team": "desk", "agents": 100, "start_minute": 0, "end_minute": periods}
+    return {
+        "forecast": {"interval_minutes": 1, "demand": [{"skill": name, **demand} for name in names]},
+        "teams": [{"name": "desk", "skills": names}],
+        "rosters": [{"name": str(n), "shifts": [shift]} for n in range(rosters)],
+        "target": {"share": 0.8, "within_seconds": 20},
+        "skill_targets": [{"skill": name, "share": 0.9999, "within_seconds": 5} for name in names],
+        "period_minutes": 1,
+        "max_days": 100_000,
+    }
+
+
+# It has the most periods that a result may have, and nearly the most skills.
+DETAILED = detailed(skills=50, rosters=25, periods=8)
 
 QUICK = help_desk([20] * 480, [60, 100])
 
