@@ -114,7 +114,7 @@ fn morning_with_targets(targets: [Text]) -> Text {
 }
 
 fn skills_of(roster: Standing) -> List<SkillStanding> {
-  roster.skills else panic("the result is by skill")
+  (roster.skills else panic("the result is by skill")).value
 }
 
 fn is_about(estimate: Estimate?, share: F64) -> Bool {
@@ -252,7 +252,7 @@ test "periods are only in the last result, and change nothing else" with scenari
     for edit roster in report.rosters {
       skills = skills_of(roster)
       expect skills.all(skill => periods_of(skill).map(period => period.start_minute) == starts)
-      roster.skills = skills.map(skill => SkillStanding { ..skill, periods: none })
+      roster.skills = Frozen.of(skills.map(skill => SkillStanding { ..skill, periods: none }))
     }
 
     expect report == outcome("acme", send("a", [morning_with_targets([])]))

@@ -50,7 +50,8 @@ pub fn Report.as_sent(self) -> Report {
 
 fn without_periods(roster: Standing) -> Standing {
   skills = roster.skills else return roster
-  Standing { ..roster, skills: skills.map(skill => SkillStanding { ..skill, periods: none }) }
+  brief = skills.value.map(skill => SkillStanding { ..skill, periods: none })
+  Standing { ..roster, skills: Frozen.of(brief) }
 }
 
 pub fn Reply.line(self) -> Text { "{json.encode(self)}\n" }

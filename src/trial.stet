@@ -15,7 +15,7 @@ pub data Standing is Json {
   on_time: Estimate?,
   calls: Tally,
   overall_verdict: Verdict?,
-  skills: List<SkillStanding>?,
+  skills: Frozen<List<SkillStanding>>?,  // This may take a megabyte, and reports are often copied.
 }
 
 // `scores` has an item for each of the plan's rosters.
@@ -174,6 +174,6 @@ pub fn Trial.standings(self) -> List<Standing> {
     on_time: @scores[i].overall.estimate(),
     calls: @scores[i].overall.total,
     overall_verdict: if is_by_skill { @scores[i].overall.verdict(@plan.target) } else { none },
-    skills: if is_by_skill { @scores[i].skill_standings(@plan) } else { none },
+    skills: if is_by_skill { Frozen.of(@scores[i].skill_standings(@plan)) } else { none },
   })
 }

@@ -113,7 +113,7 @@ test "a roster runs until it clearly meets every target, or clearly misses one" 
 
   standing = finished(comparison).standings()[0]
   skills = standing.skills else panic("they were asked for")
-  own = [standing.overall_verdict] + skills.map(skill => skill.verdict)
+  own = [standing.overall_verdict] + skills.value.map(skill => skill.verdict)
   expect "{standing.verdict.name}: {own.filter_map(each => each?.name).join(" ")}" == verdicts
   expect (standing.days == 100) == (standing.verdict is :too_close)
 }

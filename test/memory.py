@@ -4,7 +4,7 @@ import collections
 import socket
 from concurrent.futures import ThreadPoolExecutor
 
-from support.harness import Client, encode, help_desk, largest, server
+from support.harness import DETAILED, Client, encode, help_desk, largest, server
 
 
 def ping(client):
@@ -54,6 +54,7 @@ LONG_LIST = {**BUSY_DAY, "teams": [{"name": "desk", "skills": ["a"] * 250_000}]}
 for memory, comparisons, expected in [
     ("128M", [LARGE_PLAN] * 4, {"shutdown", "busy"}),
     ("128M", [BUSY_DAY] * 16, {"shutdown"}),
+    ("128M", [DETAILED], {"shutdown", "busy"}),
     ("256M", [LARGE_PLAN] * 4 + [BUSY_DAY] * 4, {"shutdown", "busy"}),
     ("256M", [LONG_LIST] + [BUSY_DAY] * 8, {"shutdown", "invalid"}),
     ("512M", [LARGE_PLAN] * 6, {"shutdown", "busy"}),
