@@ -6,6 +6,7 @@ import tasks
 import server/config
 import server/listener
 import ./calls { Calls, Ending }
+import ./headroom { Headroom }
 import ./plan { Plan }
 import ./protocol { Problem, Reply, Report, Submission, max_line_size }
 import ./trial { Trial }
@@ -123,7 +124,7 @@ fn answer(edit connection: listener.Connection, line: [u8], changed: tasks.Notif
 
 fn start(submission: Submission, changed: tasks.Notify) {
   Submission { id, comparison } = submission
-  if not config.has_memory_for_growth(workers.working_memory() else 0) {
+  if not config.has_memory_for_growth((workers.working_memory() else 0) + Headroom.total()) {
     fail Problem { id, code: :busy, message: "the server is short of memory" }
   }
 

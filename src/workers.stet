@@ -5,6 +5,7 @@ import semaphore { Semaphore }
 import shared_state { SharedState }
 import tasks
 import ./calls { Calls, Job, Ticket }
+import ./headroom { Headroom }
 import ./protocol { Report }
 import ./trial { Trial }
 
@@ -56,6 +57,7 @@ pub fn run(changed: tasks.Notify) {
 
 // Drops the work at once if the call is stopped, even partway through a turn.
 fn run_job(job: Job, changed: tasks.Notify) {
+  _room = Headroom.promise(job.trial.memory_for_skills())
   tasks.cancel_when(
     () => run_trial(job, changed),
     () => _ = changed.wait_until(() => not is_running(job.ticket)),

@@ -2,9 +2,10 @@
 """A server that is short of memory refuses new work, and keeps all that it has taken on."""
 import collections
 import socket
+import time
 from concurrent.futures import ThreadPoolExecutor
 
-from support.harness import DETAILED, Client, encode, help_desk, largest, server
+from support.harness import DETAILED, Client, detailed, encode, help_desk, largest, server
 
 
 def ping(client):
@@ -26,12 +27,13 @@ def endings_until(client, is_last):
     return endings
 
 
-def overload(memory, comparisons):
+def overload(memory, comparisons, unread_seconds=0):
     """Has a client for each comparison send it 64 times, and counts how those end."""
     with ThreadPoolExecutor(2 * len(comparisons)) as pool, server(STET_MEMORY=memory) as process:
         clients = [Client() for _ in comparisons]
         pool.map(send_all, clients, comparisons)
         early = list(pool.map(lambda c: endings_until(c, lambda r: r["type"] == "pong"), clients))
+        time.sleep(unread_seconds)
         process.terminate()
         late = list(pool.map(lambda c: endings_until(c, lambda r: "id" not in r), clients))
         for client in clients:
@@ -61,6 +63,13 @@ for memory, comparisons, expected in [
 ]:
     counts = overload(memory, comparisons)
     assert set(counts) == expected, (memory, counts)
+
+# Large reports pile up behind a client that has stopped reading, while the busiest days are run.
+BUSY_SKILLS = detailed(skills=64, rosters=32, periods=4)
+for line in BUSY_SKILLS["forecast"]["demand"]:
+    line.update(calls=[975] * 4, handle_seconds=0)
+counts = overload("128M", [BUSY_SKILLS], unread_seconds=20)
+assert set(counts) == {"shutdown", "busy"}, counts
 
 # A client that doesn't fit is told so, the others carry on, and a place that is given up is reused.
 with server(STET_MEMORY="32M"):
