@@ -1,6 +1,8 @@
 #!/usr/bin/env python3
 """Runs the largest comparison that the limits allow, and many comparisons at once."""
-from support.harness import ENDLESS, QUICK, Client, largest, server
+import json
+
+from support.harness import ENDLESS, QUICK, Client, count_periods, detailed, largest, server
 
 with server():
     client = Client()
@@ -9,6 +11,21 @@ with server():
     assert result.get("status") == "out_of_days", result
     assert all(roster["calls"] == result["rosters"][0]["calls"] for roster in result["rosters"])
     assert abs(result["rosters"][0]["calls"]["offered"] - 250_000) < 2000
+
+    # With a target for every skill and the most periods, the same callers get the same service.
+    targets = [{"skill": str(n), "share": 0.5, "within_seconds": 600} for n in range(64)]
+    client.send(
+        "compare", "by skill", **largest(), max_days=1, skill_targets=targets, period_minutes=360
+    )
+    by_skill = client.next_ending()
+    assert count_periods(by_skill) == 32 * 64 * 4
+    assert [r["calls"] for r in by_skill["rosters"]] == [r["calls"] for r in result["rosters"]]
+
+    # A result may be longer than a request.
+    client.send("compare", "long", **{**detailed(skills=64, rosters=32, periods=4), "max_days": 1})
+    while b'"running"' in (line := client.lines.readline()):
+        pass
+    assert len(line) > 1 << 20 and count_periods(json.loads(line)) == 32 * 64 * 4
 
     client.send("ping", "x" * (1 << 20))
     assert client.receive()["code"] == "bad_line"
