@@ -81,7 +81,16 @@ pub fn Evidence.estimate(self) -> Estimate? {
 
 // Returns none if nobody called.
 pub fn on_time_share(calls: Tally) -> Fraction? {
+  claim is_share_of(result, calls)
+
   Fraction.from_ratio(calls.on_time, calls.offered, :half_even)
+}
+
+// The share is of all callers, to the nearest ten-thousandth.
+pub spec fn is_share_of(share: Fraction?, calls: Tally) -> Bool {
+  known = share else return calls.offered == 0
+  calls.offered > 0
+    and 2 * (known.units * calls.offered - 10_000 * calls.on_time).abs() <= calls.offered
 }
 
 fn Evidence.share(self, rounding: Round) -> Fraction {

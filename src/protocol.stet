@@ -44,11 +44,30 @@ fn status_of(trial: Trial) -> Status {
 
 // To keep progress small, only a last result is sent with its periods.
 pub fn Report.as_sent(self) -> Report {
+  claim if @status is not :running { result == self }
+  claim result.id == @id and result.status == @status and result.days == @days
+  claim if @status is :running {
+    result.rosters.size == @rosters.size
+      and every i, roster in result.rosters { lacks_only_periods(roster, @rosters[i]) }
+  }
+
   if @status is not :running { return self }
   Report { ..self, rosters: @rosters.map(roster => without_periods(roster)) }
 }
 
+spec fn lacks_only_periods(sent: Standing, full: Standing) -> Bool {
+  skills = full.skills else return sent == full
+  Standing { ..sent, skills: full.skills } == full
+    and sent.skills is some(brief)
+    and brief.value.size == skills.value.size
+    and every i, skill in brief.value {
+      skill == SkillStanding { ..skills.value[i], periods: none }
+    }
+}
+
 fn without_periods(roster: Standing) -> Standing {
+  claim lacks_only_periods(result, roster)
+
   skills = roster.skills else return roster
   brief = skills.value.map(skill => SkillStanding { ..skill, periods: none })
   Standing { ..roster, skills: Frozen.of(brief) }

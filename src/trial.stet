@@ -1,10 +1,10 @@
 // Runs a comparison day by day, and spends each day only on the rosters that are still too close.
 import json { Json }
-import ./evidence { Estimate, Verdict }
+import ./evidence { Estimate, Target, Verdict }
 import ./forecast { Caller, is_in_order, minutes }
 import ./plan { Plan, Staffing }
 import ./routing
-import ./score { Score, SkillStanding }
+import ./score { Score, SkillStanding, shows }
 import ./tally { Tally }
 
 // It has `overall_verdict` and `skills` only if the client asked for a result by skill.
@@ -21,6 +21,7 @@ pub data Standing is Json {
 // `scores` has an item for each of the plan's rosters.
 pub type Trial { plan: Frozen<Plan>, pub readonly days: Size = 0, scores: List<Score> }
   claim @scores.size == @plan.rosters.size
+  claim every each in @scores { each.fits(@plan) }
   claim @days <= @plan.max_days
   // No roster misses a day unless it has its verdict.
   claim every each in @scores {
@@ -171,6 +172,21 @@ pub fn Trial.standings(self) -> List<Standing> {
       and standing.verdict == @scores[i].verdict(@plan)
   }
 
+  claim every i, standing in result {
+    if @plan.skills.is_empty() {
+      standing.overall_verdict is none and standing.skills is none
+    } else {
+      standing.overall_verdict == @scores[i].overall.verdict(@plan.target)
+        and standing.skills is some(skills)
+        and skills.value.size == @plan.skills.size
+        and every k, skill in skills.value { shows(skill, @scores[i].skills[k], @plan, k) }
+    }
+  }
+
+  claim every standing in result {
+    if standing.verdict is :above { meets_targets(standing, @plan) }
+  }
+
   is_by_skill = not @plan.skills.is_empty()
   List.filled_by(@scores.size, i => Standing {
     name: @plan.rosters[i].name,
@@ -181,4 +197,22 @@ pub fn Trial.standings(self) -> List<Standing> {
     overall_verdict: if is_by_skill { @scores[i].overall.verdict(@plan.target) } else { none },
     skills: if is_by_skill { Frozen.of(@scores[i].skill_standings(@plan)) } else { none },
   })
+}
+
+// Each range that the client is shown is clear of its target, and so are the calls that were
+// counted.
+spec fn meets_targets(standing: Standing, plan: Plan) -> Bool {
+  meets(standing.on_time, standing.calls, plan.target) and every k, goal in plan.skills {
+    if goal.target is some(target) {
+      standing.skills is some(skills)
+        and skills.value.get(k) is some(skill)
+        and meets(skill.on_time, skill.calls, target)
+    }
+  }
+}
+
+spec fn meets(estimate: Estimate?, calls: Tally, target: Target) -> Bool {
+  estimate is some(range)
+    and range.low > target
+    and calls.on_time * 10_000 > target.units * calls.offered
 }

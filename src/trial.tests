@@ -1,4 +1,3 @@
-import ./evidence { Target }
 import ./forecast { Demand, Forecast, Name }
 import ./plan { Comparison, Goal, PeriodMinutes, SkillTarget }
 import ./samples { help_desk, three_lines }
