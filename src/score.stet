@@ -4,7 +4,7 @@ import ./evidence { Estimate, Evidence, Fraction, Verdict, is_share_of, on_time_
 import ./forecast { Caller, minutes }
 import ./plan { PeriodMinutes, Plan }
 import ./routing { Outcome }
-import ./tally { Tally }
+import ./tally { Count, Tally, is_counted }
 
 pub data SkillStanding is Json {
   skill: Text,
@@ -17,6 +17,9 @@ pub data SkillStanding is Json {
 pub data Period { start_minute: Int, share: Fraction?, calls: Tally }
 
 pub type SkillScore { pub readonly evidence: Evidence, pub readonly periods: List<Tally> }
+  claim every count: Count {
+    @evidence.total.get(count) == @periods.sum(tally => tally.get(count))
+  }
 
 // `skills` has an item for each of the plan's.
 pub type Score { pub readonly overall: Evidence, pub readonly skills: List<SkillScore> }
@@ -33,8 +36,27 @@ pub spec fn Score.fits(self, plan: Plan) -> Bool {
     }
 }
 
+// On-time calls only add up when every skill uses the overall target's seconds.
+pub spec fn is_comparable(count: Count, plan: Plan) -> Bool {
+  not plan.skills.is_empty()
+    and (count is not :on_time or every goal in plan.skills { goal.max_wait == plan.max_wait })
+}
+
+pub spec fn Score.adds_up(self, plan: Plan) -> Bool {
+  every count: Count {
+    if is_comparable(count, plan) { @overall.total.get(count) == total_of(@skills, count) }
+  }
+}
+
+pub spec fn total_of(skills: [SkillScore], count: Count) -> Int {
+  skills.sum(skill => skill.evidence.total.get(count))
+}
+
 pub fn Score.new(plan: Plan) -> Score {
-  claim result.fits(plan)
+  claim result.fits(plan) and result.adds_up(plan)
+  claim every skill in result.skills {
+    every tally in skill.periods { tally.offered == 0 }
+  }
 
   evidence = Evidence.new(plan.targets())
   skill = SkillScore { evidence, periods: List.filled(plan.periods(), Tally.new()) }
@@ -43,16 +65,85 @@ pub fn Score.new(plan: Plan) -> Score {
 
 // `outcomes` says what became of each of the day's callers.
 pub fn Score.with_day(self, plan: Plan, callers: [Caller], outcomes: [Outcome]) -> Score {
+  require callers.size == outcomes.size
+
   claim if @fits(plan) { result.fits(plan) }
+  claim if @fits(plan) and @adds_up(plan) { result.adds_up(plan) }
+  claim result.overall == @overall.with_day(Tally.of(outcomes, plan.max_wait))
+  claim if @fits(plan) {
+    every i, skill in result.skills {
+      every period, tally in skill.periods {
+        every count: Count {
+          tally.get(count)
+            == @skills[i].periods[period].get(count)
+              + count_in(plan, callers, outcomes, callers.size, i, period, count)
+        }
+      }
+    }
+  }
 
   day = tally_periods(plan, callers, outcomes)
-  Score {
-    overall: @overall.with_day(Tally.of(outcomes, plan.max_wait)),
-    skills: List.filled_by(@skills.size, i => @skills[i].with_day(day[i])),
+  skills = List.filled_by(@skills.size, i => @skills[i].with_day(day[i]))
+  prove every count: Count {
+    if @fits(plan) {
+      total_of(skills, count)
+        == total_of(@skills, count) + day.sum(row => row.sum(tally => tally.get(count)))
+    }
+  } by {
+    totals_grow(@skills, day, skills, count)
+  }
+
+  Score { overall: @overall.with_day(Tally.of(outcomes, plan.max_wait)), skills }
+}
+
+proof fn totals_grow(before: [SkillScore], day: [List<Tally>], after: [SkillScore], count: Count) {
+  require before.size == day.size == after.size
+  require every i, skill in after {
+    skill.evidence.total.get(count)
+      == before[i].evidence.total.get(count) + day[i].sum(tally => tally.get(count))
+  }
+
+  claim total_of(after, count)
+    == total_of(before, count) + day.sum(row => row.sum(tally => tally.get(count)))
+
+  last = after.size - 1
+  if last >= 0 {
+    totals_grow(before[..last], day[..last], after[..last], count)
   }
 }
 
+// Counts one skill's callers who arrived in one period, by that skill's seconds.
+spec fn count_in(
+  plan: Plan,
+  callers: [Caller],
+  outcomes: [Outcome],
+  first: Int,
+  skill: Int,
+  period: Int,
+  count: Count,
+) -> Int {
+  length = (plan.period_minutes else 1440) * 60_000
+  goal = plan.skills.get(skill) else return 0
+  range_list(0, first).count(at => {
+    callers.get(at) is some(caller)
+      and outcomes.get(at) is some(outcome)
+      and caller.skill == skill
+      and period * length <= caller.arrival < (period + 1) * length
+      and is_counted(outcome, count, goal.max_wait)
+  })
+}
+
 fn SkillScore.with_day(self, day: [Tally]) -> SkillScore {
+  require day.size == @periods.size
+
+  claim result.evidence == @evidence.with_day(Tally.sum(day))
+  claim result.periods.size == day.size
+    and every at, tally in result.periods { tally == @periods[at].plus(day[at]) }
+  claim every count: Count {
+    result.evidence.total.get(count)
+      == @evidence.total.get(count) + day.sum(tally => tally.get(count))
+  }
+
   SkillScore {
     evidence: @evidence.with_day(Tally.sum(day)),
     periods: List.filled_by(@periods.size, at => @periods[at].plus(day[at])),
@@ -61,9 +152,44 @@ fn SkillScore.with_day(self, day: [Tally]) -> SkillScore {
 
 // Counts each caller under their skill, and then under the period in which they arrived.
 fn tally_periods(plan: Plan, callers: [Caller], outcomes: [Outcome]) -> List<List<Tally>> {
+  require callers.size == outcomes.size
+
+  claim result.size == plan.skills.size and every row in result { row.size == plan.periods() }
+  claim every skill, row in result {
+    every period, tally in row {
+      every count: Count {
+        tally.get(count) == count_in(plan, callers, outcomes, callers.size, skill, period, count)
+      }
+    }
+  }
+
+  claim every count: Count {
+    if is_comparable(count, plan) {
+      result.sum(row => row.sum(tally => tally.get(count)))
+        == outcomes.count(outcome => is_counted(outcome, count, plan.max_wait))
+    }
+  }
+
   if plan.skills.is_empty() { return [] }
   var tallies = List.filled(plan.skills.size, List.filled(plan.periods(), Tally.new()))
   for at, caller in callers {
+    invariant tallies.size == plan.skills.size
+      and every row in tallies { row.size == plan.periods() }
+    invariant every skill, row in tallies {
+      every period, cell in row {
+        every count: Count {
+          cell.get(count) == count_in(plan, callers, outcomes, at, skill, period, count)
+        }
+      }
+    }
+
+    invariant every count: Count {
+      if is_comparable(count, plan) {
+        tallies.sum(row => row.sum(cell => cell.get(count)))
+          == outcomes[..at].count(outcome => is_counted(outcome, count, plan.max_wait))
+      }
+    }
+
     edit tally = tallies[caller.skill][caller.arrival / minutes(plan.period_length())]
     tally = tally.plus(Tally.of([outcomes[at]], plan.skills[caller.skill].max_wait))
   }
@@ -108,6 +234,12 @@ pub fn Score.skill_standings(self, plan: Plan) -> List<SkillStanding> {
     every i, standing in result { shows(standing, @skills[i], plan, i) }
   }
 
+  claim every count: Count {
+    result.sum(standing => standing.calls.get(count)) == total_of(@skills, count)
+  }
+
+  claim every standing in result { standing.periods_add_up() }
+
   List.filled_by(@skills.size, i => SkillStanding {
     skill: plan.forecast.demand[i].skill,
     verdict: plan.skills[i].target.map(target => @skills[i].evidence.verdict(target)),
@@ -115,6 +247,13 @@ pub fn Score.skill_standings(self, plan: Plan) -> List<SkillStanding> {
     calls: @skills[i].evidence.total,
     periods: plan.period_minutes.map(length => periods_of(@skills[i].periods, length)),
   })
+}
+
+pub spec fn SkillStanding.periods_add_up(self) -> Bool {
+  periods = @periods else return true
+  every count: Count {
+    @calls.get(count) == periods.sum(period => period.calls.get(count))
+  }
 }
 
 pub spec fn shows(standing: SkillStanding, score: SkillScore, plan: Plan, skill: Int) -> Bool {
@@ -140,6 +279,9 @@ spec fn are_periods_of(periods: [Period], tallies: [Tally], length: Int) -> Bool
 
 fn periods_of(tallies: [Tally], length: PeriodMinutes) -> List<Period> {
   claim are_periods_of(result, tallies, length)
+  claim every count: Count {
+    result.sum(period => period.calls.get(count)) == tallies.sum(tally => tally.get(count))
+  }
 
   List.filled_by(tallies.size, at => Period {
     start_minute: at * length,

@@ -15,6 +15,29 @@ pub type Tally {
 
 pub Tally is Json
 
+// These let a claim be about all five counts at once.
+pub type Count = offered | answered | on_time | hung_up | still_waiting
+
+pub spec fn Tally.get(self, count: Count) -> Int {
+  match count {
+    :offered => @offered
+    :answered => @answered
+    :on_time => @on_time
+    :hung_up => @hung_up
+    :still_waiting => @still_waiting
+  }
+}
+
+pub spec fn is_counted(outcome: Outcome, count: Count, max_wait: Int) -> Bool {
+  match count {
+    :offered => true
+    :answered => outcome is :answered(_, _)
+    :on_time => outcome is :answered(_, wait) and wait <= max_wait
+    :hung_up => outcome is :hung_up
+    :still_waiting => outcome is :still_waiting
+  }
+}
+
 pub fn Tally.new() -> Tally { Tally {} }
 
 // A call is on time if it was answered after a wait of at most `max_wait`.
@@ -25,6 +48,11 @@ pub fn Tally.of(outcomes: [Outcome], max_wait: Milliseconds) -> Tally {
     == outcomes.count(outcome => outcome is :answered(_, wait) and wait <= max_wait)
   claim result.hung_up == outcomes.count(outcome => outcome is :hung_up)
   claim result.still_waiting == outcomes.count(outcome => outcome is :still_waiting)
+  claim every count: Count {
+    result.get(count) == outcomes.count(outcome => is_counted(outcome, count, max_wait))
+  } by {
+    cases count
+  }
 
   var on_time = 0, late = 0, hung_up = 0, still_waiting = 0
   for outcome in outcomes {
@@ -40,6 +68,8 @@ pub fn Tally.of(outcomes: [Outcome], max_wait: Milliseconds) -> Tally {
 }
 
 pub fn Tally.sum(parts: [Tally]) -> Tally {
+  claim every count: Count { result.get(count) == parts.sum(tally => tally.get(count)) }
+
   var total = Tally.new()
   for tally in parts { total = total.plus(tally) }
   total
@@ -50,6 +80,7 @@ pub fn Tally.plus(self, other: Tally) -> Tally {
   claim result.answered == @answered + other.answered
   claim result.on_time == @on_time + other.on_time
   claim result.hung_up == @hung_up + other.hung_up
+  claim every count: Count { result.get(count) == @get(count) + other.get(count) }
 
   Tally {
     offered: @offered + other.offered,

@@ -4,8 +4,8 @@ import ./evidence { Estimate, Target, Verdict }
 import ./forecast { Caller, is_in_order, minutes }
 import ./plan { Plan, Staffing }
 import ./routing
-import ./score { Score, SkillStanding, shows }
-import ./tally { Tally }
+import ./score { Score, SkillStanding, is_comparable, shows }
+import ./tally { Count, Tally }
 
 // It has `overall_verdict` and `skills` only if the client asked for a result by skill.
 pub data Standing is Json {
@@ -21,7 +21,7 @@ pub data Standing is Json {
 // `scores` has an item for each of the plan's rosters.
 pub type Trial { plan: Frozen<Plan>, pub readonly days: Size = 0, scores: List<Score> }
   claim @scores.size == @plan.rosters.size
-  claim every each in @scores { each.fits(@plan) }
+  claim every each in @scores { each.fits(@plan) and each.adds_up(@plan) }
   claim @days <= @plan.max_days
   // No roster misses a day unless it has its verdict.
   claim every each in @scores {
@@ -187,6 +187,8 @@ pub fn Trial.standings(self) -> List<Standing> {
     if standing.verdict is :above { meets_targets(standing, @plan) }
   }
 
+  claim every standing in result { parts_add_up(standing, @plan) }
+
   is_by_skill = not @plan.skills.is_empty()
   List.filled_by(@scores.size, i => Standing {
     name: @plan.rosters[i].name,
@@ -215,4 +217,13 @@ spec fn meets(estimate: Estimate?, calls: Tally, target: Target) -> Bool {
   estimate is some(range)
     and range.low > target
     and calls.on_time * 10_000 > target.units * calls.offered
+}
+
+spec fn parts_add_up(standing: Standing, plan: Plan) -> Bool {
+  skills = standing.skills else return plan.skills.is_empty()
+  (every skill in skills.value { skill.periods_add_up() }) and every count: Count {
+    if is_comparable(count, plan) {
+      standing.calls.get(count) == skills.value.sum(skill => skill.calls.get(count))
+    }
+  }
 }
