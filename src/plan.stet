@@ -109,7 +109,15 @@ pub fn Plan.targets(self) -> TargetCount { 1 + @skills.count(goal => goal.target
 // Without `period_minutes`, the whole day is counted as one period, which isn't shown.
 pub fn Plan.period_length(self) -> PeriodMinutes { @period_minutes else 1440 }
 
-pub fn Plan.periods(self) -> Size { @forecast.open_minutes().ceil_div(@period_length()) }
+pub fn Plan.periods(self) -> Size {
+  // They cover the day, and none starts after it.
+  spec length = @period_minutes else 1440
+  claim (result - 1) * length
+    < @forecast.demand[0].calls.size * @forecast.interval_minutes
+    <= result * length
+
+  @forecast.open_minutes().ceil_div(@period_length())
+}
 
 spec fn is_valid(comparison: Comparison) -> Bool {
   Comparison { forecast, teams, rosters, .. } = comparison

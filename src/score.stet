@@ -54,6 +54,7 @@ pub spec fn total_of(skills: [SkillScore], count: Count) -> Int {
 
 pub fn Score.new(plan: Plan) -> Score {
   claim result.fits(plan) and result.adds_up(plan)
+  claim result.overall.days == 0 and result.overall.total == Tally.new()
   claim every skill in result.skills {
     every tally in skill.periods { tally.offered == 0 }
   }

@@ -1,9 +1,9 @@
 // Runs a comparison day by day, and spends each day only on the rosters that are still too close.
 import json { Json }
 import ./evidence { Estimate, Target, Verdict }
-import ./forecast { Caller, is_in_order, minutes }
+import ./forecast { Caller, Forecast, Milliseconds, is_in_order, minutes }
 import ./plan { Plan, Staffing }
-import ./routing
+import ./routing { Crew }
 import ./score { Score, SkillStanding, is_comparable, shows }
 import ./tally { Count, Tally }
 
@@ -30,6 +30,8 @@ pub type Trial { plan: Frozen<Plan>, pub readonly days: Size = 0, scores: List<S
   }
   // Neither a roster's rivals nor the pauses have any bearing on its numbers.
   claim every i, each in @scores { each == run_alone(@plan, @plan.rosters[i], @days) }
+  // Skill targets and periods may change when a roster stops, but not what happens on its days.
+  claim every i, each in @scores { has_own_counts(each, @plan, @plan.rosters[i]) }
   // No day is run once every roster has its verdict.
   claim @days == 0 or any each in @scores { each.overall.days == @days }
 
@@ -39,6 +41,25 @@ spec fn run_alone(plan: Plan, roster: Staffing, days: Size) -> Score {
   before = run_alone(plan, roster, days - 1)
   if before.verdict(plan) is not :too_close { return before }
   play(plan, roster, before, plan.forecast.callers(plan.seed, days - 1))
+}
+
+spec fn has_own_counts(score: Score, plan: Plan, roster: Staffing) -> Bool {
+  score.overall.total
+    == own_counts(plan.forecast, plan.seed, roster.crews, plan.max_wait, score.overall.days)
+}
+
+// A roster's own counts after this many days. Skill targets and periods have no part in them.
+spec fn own_counts(
+  forecast: Forecast,
+  seed: Int,
+  crews: [Crew],
+  max_wait: Milliseconds,
+  days: Size,
+) -> Tally {
+  if days == 0 { return Tally.new() }
+  closing = forecast.demand[0].calls.size * forecast.interval_minutes * 60_000
+  outcomes = routing.serve(crews, forecast.callers(seed, days - 1), closing)
+  own_counts(forecast, seed, crews, max_wait, days - 1).plus(Tally.of(outcomes, max_wait))
 }
 
 pub fn Trial.new(take plan: Plan) -> Trial {
@@ -188,6 +209,15 @@ pub fn Trial.standings(self) -> List<Standing> {
   }
 
   claim every standing in result { parts_add_up(standing, @plan) }
+  claim every i, standing in result {
+    standing.calls == own_counts(
+      @plan.forecast,
+      @plan.seed,
+      @plan.rosters[i].crews,
+      @plan.max_wait,
+      standing.days,
+    )
+  }
 
   is_by_skill = not @plan.skills.is_empty()
   List.filled_by(@scores.size, i => Standing {
