@@ -50,8 +50,6 @@ pub fn Tally.of(outcomes: [Outcome], max_wait: Milliseconds) -> Tally {
   claim result.still_waiting == outcomes.count(outcome => outcome is :still_waiting)
   claim every count: Count {
     result.get(count) == outcomes.count(outcome => is_counted(outcome, count, max_wait))
-  } by {
-    cases count
   }
 
   var on_time = 0, late = 0, hung_up = 0, still_waiting = 0
