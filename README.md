@@ -20,11 +20,35 @@ Then, in another terminal, compare the three rosters in [examples/morning.json](
    "calls":{"offered":9594,"answered":7713,"on_time":5395,"hung_up":1868,"still_waiting":13}}]}
 ```
 
+That's one share for everybody. [examples/by-skill.json](examples/by-skill.json) is the same morning, with a target for `tech` and the day cut in two:
+
+```json
+"skill_targets": [{"skill": "tech", "share": 0.8, "within_seconds": 20}],
+"period_minutes": 120
+```
+
+Run it the same way:
+
+    python3 examples/ask.py 9000 examples/by-skill.json
+
+Now `peak cover` is `below` after 42 days. It answers 82% of all calls on time, but 71% of those for `tech`, and only 63% of them from minute 120 on. This is the entry for `tech` in its `skills`:
+
+```json
+{"skill":"tech","verdict":"below",
+ "on_time":{"share":0.7104,"low":0.5357,"high":0.7995},
+ "calls":{"offered":5176,"answered":4721,"on_time":3677,"hung_up":445,"still_waiting":10},
+ "periods":[
+  {"start_minute":0,"share":0.8073,
+   "calls":{"offered":2314,"answered":2187,"on_time":1868,"hung_up":127,"still_waiting":0}},
+  {"start_minute":120,"share":0.6321,
+   "calls":{"offered":2862,"answered":2534,"on_time":1809,"hung_up":318,"still_waiting":10}}]}
+```
+
 The server saves nothing, and has no sign-in or TLS, so keep it on a network that you trust.
 
 ## Protocol
 
-Each message is one line of JSON that ends in a newline, of at most 1 MiB. A request has a `type`, and an `id` of your choosing that its replies repeat. Ids and names are texts of 1 to 128 bytes. A connection may run 64 comparisons at once. Their replies are interleaved, so keep reading while you send.
+Each message is one line of JSON that ends in a newline. A request may have at most 1 MiB, but a result that has `skills` may be longer, so allow for 4 MiB. A request has a `type`, and an `id` of your choosing that its replies repeat. Ids and names are texts of 1 to 128 bytes. A connection may run 64 comparisons at once. Their replies are interleaved, so keep reading while you send.
 
 | Request | Replies |
 |-|-|
@@ -40,6 +64,8 @@ Each message is one line of JSON that ends in a newline, of at most 1 MiB. A req
 | `teams` | Up to 64 kinds of agent, each with a `name` and its `skills` |
 | `rosters` | Up to 32, each with a `name`, and up to 2,000 `shifts` with 20,000 agents in all. A shift has a `team`, a number of `agents`, and a `start_minute` and `end_minute` that count from opening |
 | `target` | The `share` of callers to answer `within_seconds`. It's between 0 and 1, with up to four decimal places |
+| `skill_targets` | Optional. A list, which may be empty, of a `skill` with its own `share` and `within_seconds`. Those have the limits of `target`, which still covers all callers. A skill may have one target, and must have calls in the forecast |
+| `period_minutes` | Optional. Cuts the day into periods of 1 to 1,440 minutes from opening, of which the last may be shorter. Rosters times skills times periods may be at most 10,000 |
 | `max_days` | When to give up on close rosters: 2,000 by default, and at most 100,000 |
 | `seed` | Picks the callers. It's 1 by default, so the same request gets the same answer |
 
@@ -47,11 +73,22 @@ Each message is one line of JSON that ends in a newline, of at most 1 MiB. A req
 
 `days` is the number of days simulated so far, and each roster also has the `days` that it ran for. Its `verdict` is `above`, `below` or `too_close`. `on_time` has the share of all its callers who were answered on time, and a 99% range for that share in the long run. It's left out until somebody has called. A roster gets its verdict when the whole range clears the target.
 
+With `skill_targets` or `period_minutes`, each roster also has an `overall_verdict`, for `target` alone, and `skills`, with an entry for each skill in the forecast's order:
+
+| Field | Meaning |
+|-|-|
+| `skill` | Its name |
+| `calls`, `on_time` | As for the roster, over the roster's days. A call is on time by the skill's own `within_seconds`, or by `target`'s if it has none. The roster's own numbers always use `target`'s |
+| `verdict` | Only for a skill that has a target |
+| `periods` | Only with `period_minutes`, and only in the last result, whatever its status. Each has its `start_minute`, its `calls`, and their on-time `share` unless nobody called. A caller belongs to the period in which they arrived |
+
+The roster's `verdict` is then `below` if any of its targets is, `above` if all of them are, and otherwise `too_close`. The 99% is for all of a roster's targets together, so each skill target widens its ranges. A roster that misses no call clears 99% in 710 days with no skill targets, about 820 with one, and about 1,370 with 64.
+
 Any `status` but `running` marks a comparison's last result:
 
 | Status | Why it ended |
 |-|-|
-| `settled` | Every roster is above or below the target |
+| `settled` | Every roster is `above` or `below` |
 | `out_of_days` | Some were still too close after `max_days` |
 | `canceled`, `shutdown`, `failed` | You canceled it, the server got SIGTERM, or the work broke, as when memory runs out. It has the results so far |
 | `disconnected` | The server is closing your connection, and the error that follows says why. It has the results so far |
@@ -60,24 +97,27 @@ Any `status` but `running` marks a comparison's last result:
 
 An error has the `type` `error`, a `code` and a `message`. One with an `id` refuses just that request, and never ends a running comparison. Its code is `invalid`, `id_in_use`, `not_running` or `busy`. One without an `id` closes the connection, and its code is `bad_line`, `idle`, `full` or `shutdown`.
 
-[NOTES.md](NOTES.md) says how calls are modeled, and which questions are open.
+[NOTES.md](NOTES.md) says how calls are modeled.
 
 ## Speed
 
-On a four-core machine, ten close rosters for 9,600 calls a day took about a second. The largest comparison that's allowed took 1.6 s for each simulated day, and 25 MB. Each comparison uses one core, and when there are more comparisons than cores they take turns.
+On a four-core machine, ten close rosters for 9,600 calls a day took about a second. The largest comparison that's allowed took 1.6 s for each simulated day, and 25 MB. Counting by skill and period added under a tenth to either time. Each comparison uses one core, and when there are more comparisons than cores they take turns.
 
-Give the server at least 128 MB, and 3 MB more for each client that sends lines near the limit. It uses `STET_MEMORY` or its container's limit, keeps a quarter of that for simulating, and refuses a comparison as `busy` when the rest is short. With less, it may run out while reading a request, which resets that connection.
+Give the server at least 128 MB, and 3 MB more for each client that sends or gets lines of about 1 MiB. It uses `STET_MEMORY` or its container's limit, keeps a quarter of that for simulating, and refuses a comparison as `busy` when the rest is short. With less, it may run out while reading a request, which resets that connection.
+
+The largest results take about 5 ms each to send, so a shutdown has time for a few hundred of them. A connection that is still owed some after three seconds is reset.
 
 ## What's proved and what's tested
 
 Each item says what's proved, and then where that proof stops.
 
-- **Your request.** The plan has your forecast, target, seed, limit on days, and each roster's name, shifts and skills. Once a comparison has been read, it gets a plan exactly when no name is repeated, its teams and skills exist, its shifts fit the day and no roster has too many agents. Reading it from JSON, and handing the plan to a worker, are only tested.
-- **The same callers.** Each day gives the same callers, in order of arrival, to every roster that is still too close, and leaves the others as they were. However the work is split into turns, a roster's numbers are those that it would get alone. That the callers follow the seed, and each skill's rate, handle time and patience, is only tested.
+- **Your request.** The plan has your forecast, target, skill targets, length of period, seed, limit on days, and each roster's name, shifts and skills. Once a comparison has been read, it gets a plan exactly when no name is repeated, its teams and skills exist, its shifts fit the day, no roster has too many agents, each skill target is for a different skill that has calls, and there are at most 10,000 periods. Reading it from JSON, and handing the plan to a worker, are only tested.
+- **The same callers.** Each day gives the same callers, in order of arrival, to every roster that is still too close, and leaves the others as they were. However the work is split into turns, a roster's numbers are those that it would get alone. Over the same days, its own counts are the same with and without skill targets and periods. That the callers follow the seed, and each skill's rate, handle time and patience, is only tested.
 - **Counting.** Every caller gets one outcome and is counted under it, using your closing time and `within_seconds`. So answered, hung up and still waiting add up to the calls offered. The share is on-time calls out of all calls, to four places.
+- **Skills and periods.** Each period counts exactly its skill's callers who arrived in it, by that skill's seconds, and has their share to four places. The periods cover the day, in order. They sum to the skill's five counts, and the skills sum to the roster's offered, answered, hung up and still waiting, and to its on-time calls when all use the same seconds.
 - **Agents.** A call is only answered by a team that you gave its skill, and within the caller's patience. The answered calls can be shared among each team's agents so that all of these hold at once: nobody takes two calls at a time or picks one up outside their shift, and a caller only waits or hangs up while every skilled agent on shift is busy with an earlier caller. Which of several free agents gets a call is only tested, against a tick-by-tick model. Whole days are tested against queueing theory.
-- **Verdicts.** A roster is `above` or `below` exactly when its range clears the target, and never when its counted share says otherwise. No roster misses a day unless it has its verdict, and no day is run after the last verdict or past `max_days`. That the range is wide enough is only tested. The 99% is an approximation, and is for each roster separately. In the tests, which include quiet lines and all-or-nothing days, a range misses the true share in at most 1 run of 100.
-- **Reports.** Each is made with the comparison's days, and with each roster's own days, counts, range and verdict. It's made `settled` exactly when every roster has a verdict. Writing it as JSON is only tested.
+- **Verdicts.** A target is `above` or `below` exactly when the range shown with it clears it, and never when its counted share says otherwise. A roster is `above` exactly when all of its targets are, and `below` exactly when any is. No roster misses a day unless it has its verdict, and no day is run after the last verdict or past `max_days`. That the range is wide enough is only tested. The 99% is an approximation, and is for each roster separately. In the tests, which include quiet lines, all-or-nothing days and up to 65 targets, the range for any of a roster's targets misses its true share in at most 1 run of 100.
+- **Reports.** Each is made with the comparison's days, and with each roster's own days, counts, range and verdict. It has skills and periods exactly when you asked for them. Progress is sent without its periods, and a last result is sent whole. It's made `settled` exactly when every roster has a verdict. Writing it as JSON is only tested.
 - **Ending once.** In a connection's table of comparisons, no two share an id. Progress, a cancel or a failure changes only the one that it names, and a shutdown ends all that are running. One that is stopped keeps its results, and nothing changes a last result. A comparison leaves the table only when its last result is taken for sending, which happens once. Each result that is taken is passed to the connection once, unless sending fails. Unless a connection breaks, or its task is killed, the server only closes it after finding the table empty. That the server's tasks take the other steps, so that the last result does arrive and the work stops, is only tested: with concurrent clients, reused ids, slow readers, bad lines, cancels and shutdowns.
 
 The proofs don't rule out a panic or running out of memory. In a comparison's work, either ends that comparison as `failed`, which is tested for memory. That an overloaded server says `busy` or `full`, and keeps the work that it has accepted, is only tested.

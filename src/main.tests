@@ -259,6 +259,22 @@ test "periods are only in the last result, and change nothing else" with scenari
   })
 }
 
+const by_skill: [u8] = embed "../examples/by-skill.json"
+
+test "the example by skill gives the results that README.md shows" with scenarios {
+  with_server(() => {
+    roster = outcome("acme", send("a", [by_skill.utf8_lossy().replace("\n", "")])).rosters[1]
+    expect roster.verdict is :below and roster.days == 42 and is_about(roster.on_time, 0.82)
+    expect json.encode(skills_of(roster)[1])
+      == `{"skill":"tech","verdict":"below","on_time":{"share":0.7104,"low":0.5357,"high":0.7995},`
+        + `"calls":{"offered":5176,"answered":4721,"on_time":3677,"hung_up":445,"still_waiting":10},`
+        + `"periods":[{"start_minute":0,"share":0.8073,`
+        + `"calls":{"offered":2314,"answered":2187,"on_time":1868,"hung_up":127,"still_waiting":0}},`
+        + `{"start_minute":120,"share":0.6321,`
+        + `"calls":{"offered":2862,"answered":2534,"on_time":1809,"hung_up":318,"still_waiting":10}}]}`
+  })
+}
+
 test "a caller counts in the period of their arrival, by their skill's seconds" with scenarios {
   var comparison = help_desk([1000])
   comparison.forecast = Forecast {
