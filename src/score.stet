@@ -97,6 +97,7 @@ pub fn Score.with_day(self, plan: Plan, callers: [Caller], outcomes: [Outcome]) 
   Score { overall: @overall.with_day(Tally.of(outcomes, plan.max_wait)), skills }
 }
 
+// Adding each skill's day to its own total adds all of the day to their sum.
 proof fn totals_grow(before: [SkillScore], day: [List<Tally>], after: [SkillScore], count: Count) {
   require before.size == day.size == after.size
   require every i, skill in after {
@@ -113,7 +114,7 @@ proof fn totals_grow(before: [SkillScore], day: [List<Tally>], after: [SkillScor
   }
 }
 
-// Counts one skill's callers who arrived in one period, by that skill's seconds.
+// Of the day's `first` callers, counts one skill's who arrived in one period, by its own seconds.
 spec fn count_in(
   plan: Plan,
   callers: [Caller],
