@@ -1,0 +1,54 @@
+// A team's staffing as a number for each interval, and when that has each of its agents on duty.
+import ./forecast { Milliseconds }
+
+type IntervalLength = Milliseconds where it > 0
+
+// It describes the same people all day. In an interval whose number is n, agents 1 to n are on
+// duty.
+pub data Headcount { interval: IntervalLength, agents: List<Size> }
+
+// An agent comes on duty at `start`, and stays until just before `end`.
+pub data Stint { start: Milliseconds, end: Milliseconds }
+
+// The same, counted in intervals.
+type Run { start: Size, end: Size }
+
+// `runs` has a list for each agent, in order of time. It can be far larger than the request that it
+// came from, so it's made for one day's use, and a plan keeps only the headcount.
+pub type Timetable { interval: IntervalLength, runs: List<List<Run>> }
+
+pub fn Timetable.of(headcount: Headcount) -> Timetable {
+  var runs = List<List<Run>>(), before: Size = 0
+  for at, count in headcount.agents {
+    runs.grow_to(count, [])
+    for coming in before..count {
+      runs[coming].push(Run { start: at, end: headcount.agents.size })
+    }
+
+    for going in count..before { runs[going][runs[going].size - 1].end = at }
+    before = count
+  }
+
+  Timetable { interval: headcount.interval, runs }
+}
+
+pub fn Timetable.agents(self) -> Size { @runs.size }
+
+// Returns the stint that the agent is on at this time, or else their next one.
+pub fn Timetable.stint_from(self, number: Size, time: Milliseconds) -> Stint? {
+  runs = @runs[number - 1]
+  at = time / @interval
+  run = try runs.get(runs.partition_point(each => each.end <= at))
+  Stint { start: run.start * @interval, end: run.end * @interval }
+}
+
+// Counts the times that an agent comes on duty: the first number, and every rise after it.
+pub fn count_stints(agents: [Size]) -> Int {
+  var stints = 0, before = 0
+  for count in agents {
+    if count > before { stints += count - before }
+    before = count
+  }
+
+  stints
+}
