@@ -9,6 +9,7 @@ pub type Name = Text where 1 <= it.size <= 128
 
 // A length of time, or a time of day that is counted from opening.
 pub type Milliseconds = Int where it >= 0
+pub type TimeOfDay = Milliseconds where it <= 86_400_000
 
 type IntervalMinutes = Int where 1 <= it <= 1440
 pub type ExpectedCalls = F64 where 0.0 <= it <= max_daily_calls

@@ -1,14 +1,19 @@
 // A team's staffing as a number for each interval, and when that has each of its agents on duty.
-import ./forecast { Milliseconds }
+import ./forecast { Milliseconds, TimeOfDay }
 
+pub const max_agents = 20_000
+
+pub type AgentCount = Int where 0 <= it <= max_agents
 type IntervalLength = Milliseconds where it > 0
 
 // It describes the same people all day. In an interval whose number is n, agents 1 to n are on
 // duty.
-pub data Headcount { interval: IntervalLength, agents: List<Size> }
+pub data Headcount { interval: IntervalLength, agents: List<AgentCount> }
+
+pub const nobody: Headcount = Headcount { interval: 1, agents: [] }
 
 // An agent comes on duty at `start`, and stays until just before `end`.
-pub data Stint { start: Milliseconds, end: Milliseconds }
+pub data Stint { start: TimeOfDay, end: TimeOfDay }
 
 // The same, counted in intervals.
 type Run { start: Size, end: Size }
@@ -43,7 +48,7 @@ pub fn Timetable.stint_from(self, number: Size, time: Milliseconds) -> Stint? {
 }
 
 // Counts the times that an agent comes on duty: the first number, and every rise after it.
-pub fn count_stints(agents: [Size]) -> Int {
+pub fn count_stints(agents: [AgentCount]) -> Int {
   var stints = 0, before = 0
   for count in agents {
     if count > before { stints += count - before }

@@ -25,7 +25,7 @@ test "a stint is found until its last moment, and then the next one is" {
 type Few = Int where 0 <= it <= 5
 
 test "there is a stint for the first number and for every rise" (counts: List<Few>) {
-  agents = counts.map(count => Size(count))
+  agents = List.filled_by<AgentCount>(counts.size, i => counts[i])
   timetable = Timetable.of(Headcount { interval: 7, agents })
   expect timetable.agents() == (agents.max() else 0)
   expect List.filled_by(timetable.agents(), i => timetable.stints_of(i + 1).size).sum()

@@ -2,19 +2,18 @@
 import json { Json }
 import ./evidence { Target, TargetCount }
 import ./forecast { Forecast, Milliseconds, Name, minutes }
+import ./headcount { AgentCount, max_agents }
 import ./routing { Crew }
 
 const max_teams = 64
 const max_rosters = 32
 const max_shifts = 2000
-const max_agents = 20_000
 const max_periods = 10_000  // in a whole result
 
 pub type DayLimit = Int where 1 <= it <= 100_000
 type Seconds = Int where 0 <= it <= 86_400
 type Minute = Int where 0 <= it <= 1440
 pub type PeriodMinutes = Int where 1 <= it <= 1440
-type AgentCount = Int where 0 <= it <= max_agents
 type Teams = List<Team> where 1 <= it.size <= max_teams
 type Rosters = List<Roster> where 1 <= it.size <= max_rosters
 type Shifts = List<Shift> where it.size <= max_shifts

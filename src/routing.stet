@@ -3,19 +3,43 @@
 // A free agent takes the longest-waiting call that they have the skill for, and a new call goes to
 // the skilled agent who has been free the longest. Under those rules no caller is delayed by a
 // later one. So callers are settled one at a time in order of arrival, with no queue of events.
-import ./forecast { Caller, Milliseconds, is_in_order }
+import hint
+import ./forecast { Caller, Milliseconds, TimeOfDay, is_in_order }
+import ./headcount { AgentCount, Headcount, Timetable }
 
 part proofs/routing
 
 // Its agents take calls from `start` until just before `end`, and finish the call that they're on.
-pub data Shift { agents: Size, start: Milliseconds, end: Milliseconds }
+pub data Shift { agents: Size, start: TimeOfDay, end: TimeOfDay }
 
-// Agents with the same skills. `has_skill` has an item for each of the forecast's skills.
-pub data Crew { has_skill: List<Bool>, shifts: List<Shift> }
+// Agents with the same skills. `has_skill` has an item for each of the forecast's skills. The
+// shifts and the headcount are different people.
+pub data Crew {
+  has_skill: List<Bool>,
+  shifts: List<Shift>,
+  headcount: Headcount = headcount.nobody,
+}
 
 pub type Outcome = answered(crew: Size, wait: Milliseconds) | hung_up | still_waiting
 
-type Agent { free_at: Milliseconds, shift_end: Milliseconds }
+// `rank` holds both `leaves_at` and `number`. With a third field, every roster takes a fifth
+// longer.
+type Agent { free_at: Milliseconds, rank: Size }
+
+const ranks_per_moment = 1 << 15  // more than any agent's number
+
+fn Agent.new(free_at: Milliseconds, leaves_at: TimeOfDay, number: AgentCount) -> Agent {
+  Agent { free_at, rank: leaves_at * ranks_per_moment + number }
+}
+
+// The end of the agent's shift, or of one of their stints.
+fn Agent.leaves_at(self) -> Milliseconds { @rank / ranks_per_moment }
+
+// The agent's number in their headcount, or 0 if they're a shift's.
+fn Agent.number(self) -> Size { @rank % ranks_per_moment }
+
+// A crew's agents during the day.
+type Pool { agents: Heap<Agent>, timetable: Timetable }
 
 // The agent at the front of a crew, who could take a call.
 type Candidate { crew: Size, agent: Agent }
@@ -30,7 +54,7 @@ pub fn serve(crews: [Crew], callers: [Caller], closing: Milliseconds) -> List<Ou
   // Each answered call can be put down to one agent, in a way that keeps all of the rules.
   claim any pickups: List<Pickup?> { keeps_rules(pickups, result, callers, crews) }
 
-  var agents = crews.map(crew => agents_of(crew)), outcomes = List<Outcome>()
+  var pools = crews.map(crew => Pool.of(crew)), outcomes = List<Outcome>()
   var diary: ProofOnly<Diary> = proof_only(empty_diary(crews))
   for at, caller in callers {
     invariant outcomes.size == at and diary.pickups.size == at
@@ -40,9 +64,9 @@ pub fn serve(crews: [Crew], callers: [Caller], closing: Milliseconds) -> List<Ou
     }
 
     invariant if at < callers.size { diary.has_no_gaps(crews, callers[at].arrival) }
-    invariant if at < callers.size { diary.matches(agents, callers[at].arrival) }
+    invariant if at < callers.size { diary.matches(pools, callers[at].arrival) }
 
-    outcomes.push(serve_one(crews, edit agents, caller, closing, edit diary))
+    outcomes.push(serve_one(crews, edit pools, caller, closing, edit diary))
   }
 
   // The diary's pickups are the ones that the claim asks for.
@@ -147,35 +171,35 @@ spec fn is_possible(outcome: Outcome, caller: Caller, crews: [Crew], closing: In
 // `diary` is only for the proof, and is never worked out.
 fn serve_one(
   crews: [Crew],
-  edit agents: [Heap<Agent>],
+  edit pools: [Pool],
   caller: Caller,
   closing: Milliseconds,
   edit diary: ProofOnly<Diary>,
 ) -> Outcome {
-  proved require diary.is_sound(crews) and diary.matches(agents, caller.arrival)
-  proved require are_heaps(agents) and diary.has_no_gaps(crews, caller.arrival)
+  proved require diary.is_sound(crews) and diary.matches(pools, caller.arrival)
+  proved require are_heaps(pools) and diary.has_no_gaps(crews, caller.arrival)
 
-  claim diary.is_sound(crews) and diary.matches(agents, caller.arrival)
-  claim are_heaps(agents) and diary.has_no_gaps(crews, caller.arrival)
+  claim diary.is_sound(crews) and diary.matches(pools, caller.arrival)
+  claim are_heaps(pools) and diary.has_no_gaps(crews, caller.arrival)
   claim is_possible(result, caller, crews, closing)
   claim diary.pickups.size == old diary.pickups.size + 1
     and (old diary.pickups).is_prefix_of(diary.pickups)
   claim is_pickup_of(diary.pickups[old diary.pickups.size], result, caller)
   claim waits_only_for(old diary.pickups, result, caller, crews) by {
-    all_are_busy(old diary, old agents, result, caller, crews)
+    all_are_busy(old diary, old pools, result, caller, crews)
   }
 
   hangs_up_at = caller.arrival + caller.patience
-  if first_free(crews, edit agents, caller) is some(Candidate { crew, agent }) {
+  if first_free(crews, edit pools, caller) is some(Candidate { crew, agent }) {
     answered_at = max(agent.free_at, caller.arrival)
     if answered_at <= hangs_up_at {
       busy = Agent { ..agent, free_at: answered_at + caller.handle_time }
-      spec before = agents[crew].items()
-      agents[crew].replace_first(busy, is_ahead)
+      spec before = pools[crew].agents.items()
+      pools[crew].agents.replace_first(busy, is_ahead)
       proof alike_has(before, diary.agents[crew], agent, caller.arrival)
       proof alike_after_pickup(
         before,
-        agents[crew].items(),
+        pools[crew].agents.items(),
         diary.agents[crew],
         diary.agents[crew].find(agent) else 0,
         busy,
@@ -192,32 +216,32 @@ fn serve_one(
 }
 
 // Finds the agent with the caller's skill who is free first. A tie goes to the earlier crew.
-fn first_free(crews: [Crew], edit agents: [Heap<Agent>], caller: Caller) -> Candidate? {
-  proved require are_heaps(agents) and agents.size == crews.size
+fn first_free(crews: [Crew], edit pools: [Pool], caller: Caller) -> Candidate? {
+  proved require are_heaps(pools) and pools.size == crews.size
 
-  claim are_heaps(agents)
+  claim are_heaps(pools)
   claim every i, crew in crews {
     if crew.has_skill.get(caller.skill) == true {
-      is_first_of(result, (old agents)[i].items(), caller.arrival)
+      is_first_of(result, (old pools)[i].agents.items(), caller.arrival)
     }
   }
 
-  claim every i, heap in agents {
-    are_alike(heap.items(), (old agents)[i].items(), caller.arrival)
+  claim every i, pool in pools {
+    are_alike(pool.agents.items(), (old pools)[i].agents.items(), caller.arrival)
   }
 
   claim if result is some(Candidate { crew, agent }) {
     crew < crews.size
-      and crew < agents.size
+      and crew < pools.size
       and crews[crew].has_skill.get(caller.skill) == true
-      and agents[crew].items().first() == agent
+      and pools[crew].agents.items().first() == agent
       and can_take_more(agent, caller.arrival)
   }
 
   var best: Candidate? = none
   for index, crew in crews {
     if not crew.has_skill[caller.skill] { continue }
-    agent = next_on_shift(edit agents[index], caller.arrival) else continue
+    agent = pools[index].next_on_shift(caller.arrival) else continue
     if best is some(other) and other.agent.free_at <= agent.free_at { continue }
     best = Candidate { crew: index, agent }
   }
@@ -225,41 +249,61 @@ fn first_free(crews: [Crew], edit agents: [Heap<Agent>], caller: Caller) -> Cand
   best
 }
 
-// Returns the front agent, after dropping any whose shift ends before they could take another call.
-fn next_on_shift(edit agents: Heap<Agent>, now: Milliseconds) -> Agent? {
-  proved require is_heap(agents.items(), is_ahead)
+// Returns the front agent, after moving on any who go off duty before they could take another call.
+fn Pool.next_on_shift(edit self, now: Milliseconds) -> Agent? {
+  proved require is_heap(@agents.items(), is_ahead)
 
-  claim is_heap(agents.items(), is_ahead)
-  claim every other in (old agents).items() {
+  claim is_heap(@agents.items(), is_ahead)
+  claim every other in (old @agents).items() {
     if can_take_more(other, now) { result is some(agent) and agent.free_at <= other.free_at }
   } by {
-    front_is_first((old agents).items(), agents.items(), now)
+    front_is_first((old @agents).items(), @agents.items(), now)
   }
 
-  claim are_alike(agents.items(), (old agents).items(), now)
-  claim result == agents.items().first()
+  claim are_alike(@agents.items(), (old @agents).items(), now)
+  claim result == @agents.items().first()
   claim if result is some(agent) { can_take_more(agent, now) }
 
   loop {
-    agent = try agents.peek()
-    if max(agent.free_at, now) < agent.shift_end { return agent }
-    agents.pop(is_ahead)
+    agent = try @agents.peek()
+    if max(agent.free_at, now) < agent.leaves_at() { return agent }
+    @go_off_duty(now)
   }
 }
 
-fn agents_of(crew: Crew) -> Heap<Agent> {
-  claim is_permutation(result.items(), fresh_agents(crew.shifts))
-  claim is_heap(result.items(), is_ahead)
+// Moves the front agent on to the next stint in which they could take a call, or drops them if
+// there's none. One who comes back during a call finishes it first.
+fn Pool.go_off_duty(edit self, now: Milliseconds) {
+  hint.no_inline()  // This is rare, and would slow the search for a free agent.
+  agent = @agents.peek() else panic("the crew has a front agent")
+  number = agent.number()
+  if number > 0 and @timetable.stint_from(number, max(agent.free_at, now)) is some(stint) {
+    @agents.replace_first(Agent(max(agent.free_at, stint.start), stint.end, number), is_ahead)
+  } else {
+    @agents.pop(is_ahead)
+  }
+}
+
+fn Pool.of(crew: Crew) -> Pool {
+  claim is_permutation(result.agents.items(), fresh_agents(crew.shifts))
+  claim is_heap(result.agents.items(), is_ahead)
 
   var agents = List<Agent>()
   for at, shift in crew.shifts {
     invariant agents == fresh_agents(crew.shifts[..at])
 
-    agents.grow_by(shift.agents, Agent { free_at: shift.start, shift_end: shift.end })
+    agents.grow_by(shift.agents, Agent(shift.start, shift.end, 0))
   }
 
-  Heap.of(agents, is_ahead)
+  timetable = Timetable.of(crew.headcount)
+  for number in 1..=timetable.agents() {
+    first = timetable.stint_from(number, 0) else panic("each of a headcount's agents has a stint")
+    agents.push(Agent(first.start, first.end, number))
+  }
+
+  Pool { agents: Heap.of(agents, is_ahead), timetable }
 }
 
-// Of two agents who are free at the same moment, the one who leaves first takes the call.
-fn is_ahead(a: Agent, b: Agent) -> Bool { (a.free_at, a.shift_end) < (b.free_at, b.shift_end) }
+// Of two agents who are free at the same moment, the one who leaves first takes the call, and then
+// the one with the lower number.
+fn is_ahead(a: Agent, b: Agent) -> Bool { (a.free_at, a.rank) < (b.free_at, b.rank) }

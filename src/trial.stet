@@ -2,6 +2,7 @@
 import json { Json }
 import ./evidence { Estimate, Target, Verdict }
 import ./forecast { Caller, Forecast, Milliseconds, is_in_order, minutes }
+import ./headcount { count_stints }
 import ./plan { Plan, Staffing }
 import ./routing { Crew }
 import ./score { Score, SkillStanding, is_comparable, shows }
@@ -172,7 +173,10 @@ fn play(plan: Plan, roster: Staffing, before: Score, callers: [Caller]) -> Score
 }
 
 fn setup_effort(roster: Staffing) -> Int {
-  roster.crews.sum(crew => 1 + crew.shifts.sum(shift => 1 + shift.agents))
+  roster.crews.sum(crew => {
+    counts = crew.headcount.agents
+    1 + crew.shifts.sum(shift => 1 + shift.agents) + counts.size + count_stints(counts)
+  })
 }
 
 // Judging a skill takes about as long as serving a few callers, and adding up a period takes less.

@@ -9,7 +9,7 @@ part of routing
 spec data Diary { agents: List<List<Agent>>, pickups: List<Pickup?> }
 
 spec fn fresh_agents(shifts: [Shift]) -> [Agent] {
-  shift_of_each_agent(shifts).map(shift => Agent { free_at: shift.start, shift_end: shift.end })
+  shift_of_each_agent(shifts).map(shift => Agent(shift.start, shift.end, 0))
 }
 
 spec fn empty_diary(crews: [Crew]) -> Diary {
@@ -29,7 +29,7 @@ spec fn Diary.with_pickup(self, crew: Int, agent: Agent, busy: Agent, start: Int
 }
 
 spec fn can_take_more(agent: Agent, now: Int) -> Bool {
-  agent.free_at < agent.shift_end and now < agent.shift_end
+  agent.free_at < agent.leaves_at() and now < agent.leaves_at()
 }
 
 // The lists differ only in their order, and in agents who can take no more calls.
@@ -39,9 +39,9 @@ spec fn are_alike(left: [Agent], right: [Agent], now: Int) -> Bool {
   }
 }
 
-spec fn Diary.matches(self, heaps: [Heap<Agent>], now: Int) -> Bool {
-  @agents.size == heaps.size
-    and every crew, heap in heaps { are_alike(heap.items(), @agents[crew], now) }
+spec fn Diary.matches(self, pools: [Pool], now: Int) -> Bool {
+  @agents.size == pools.size
+    and every crew, pool in pools { are_alike(pool.agents.items(), @agents[crew], now) }
 }
 
 spec fn Diary.is_sound(self, crews: [Crew]) -> Bool {
@@ -58,7 +58,7 @@ spec fn Diary.is_sound(self, crews: [Crew]) -> Bool {
 
 spec fn fit_shifts(members: [Agent], shifts: [Shift]) -> Bool {
   members.size == shifts.size and every number, agent in members {
-    agent.free_at >= shifts[number].start and agent.shift_end == shifts[number].end
+    agent.free_at >= shifts[number].start and agent.leaves_at() == shifts[number].end
   }
 }
 
@@ -68,8 +68,8 @@ spec fn Diary.is_free_only_after(self, pickup: Pickup) -> Bool {
     and pickup.end <= @agents[pickup.crew][pickup.agent].free_at
 }
 
-spec fn are_heaps(heaps: [Heap<Agent>]) -> Bool {
-  every heap in heaps { is_heap(heap.items(), is_ahead) }
+spec fn are_heaps(pools: [Pool]) -> Bool {
+  every pool in pools { is_heap(pool.agents.items(), is_ahead) }
 }
 
 // From `now` on, an agent who is on shift is on one call or another until their `free_at`.
@@ -99,15 +99,15 @@ proof fn front_is_first(before: [Agent], after: [Agent], now: Int) {
 
 proof fn all_are_busy(
   diary: Diary,
-  heaps: [Heap<Agent>],
+  pools: [Pool],
   outcome: Outcome,
   caller: Caller,
   crews: [Crew],
 ) {
-  require diary.is_sound(crews), diary.matches(heaps, caller.arrival)
+  require diary.is_sound(crews), diary.matches(pools, caller.arrival)
   require diary.has_no_gaps(crews, caller.arrival)
   require every i, crew in crews {
-    every other in heaps[i].items() {
+    every other in pools[i].agents.items() {
       if crew.has_skill.get(caller.skill) == true and can_take_more(other, caller.arrival) {
         not is_unanswered(outcome, caller, max(other.free_at, caller.arrival))
       }
@@ -134,8 +134,8 @@ proof fn pickup_is_sound(
   start: Int,
 ) {
   require diary.is_sound(crews), 0 <= crew < crews.size, diary.agents[crew].has(agent)
-  require agent.free_at <= start < agent.shift_end
-  require start <= busy.free_at, busy.shift_end == agent.shift_end
+  require agent.free_at <= start < agent.leaves_at()
+  require start <= busy.free_at, busy.leaves_at() == agent.leaves_at()
 
   claim diary.with_pickup(crew, agent, busy, start).is_sound(crews)
 }
