@@ -47,8 +47,15 @@ pub fn Timetable.stint_from(self, number: Size, time: Milliseconds) -> Stint? {
   Stint { start: run.start * @interval, end: run.end * @interval }
 }
 
-// Counts the times that an agent comes on duty: the first number, and every rise after it.
+pub spec fn first_and_rises(agents: [AgentCount]) -> Int {
+  first = agents.first() else return 0
+  first + range_list(1, agents.size).sum(i => max(agents[i] - agents[i - 1], 0))
+}
+
+// Counts the times that an agent comes on duty.
 pub fn count_stints(agents: [AgentCount]) -> Int {
+  claim result == first_and_rises(agents)
+
   var stints = 0, before = 0
   for count in agents {
     if count > before { stints += count - before }

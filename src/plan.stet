@@ -2,7 +2,7 @@
 import json { Json }
 import ./evidence { Target, TargetCount }
 import ./forecast { Forecast, Milliseconds, Name, minutes }
-import ./headcount { AgentCount, max_agents }
+import ./headcount { AgentCount, count_stints, max_agents }
 import ./routing { Crew }
 
 const max_teams = 64
@@ -20,7 +20,8 @@ type Shifts = List<Shift> where it.size <= max_shifts
 
 pub data Team { name: Name, skills: List<Name> }
 pub data Shift { team: Name, agents: AgentCount, start_minute: Minute, end_minute: Minute }
-pub data Roster { name: Name, shifts: Shifts }
+pub data Headcount { team: Name, agents: List<AgentCount> }
+pub data Roster { name: Name, shifts: Shifts? = none, headcounts: List<Headcount>? = none }
 pub data Goal { share: Target, within_seconds: Seconds }
 pub data SkillTarget { skill: Name, share: Target, within_seconds: Seconds }
 
@@ -36,6 +37,7 @@ pub data Comparison {
 }
 
 pub Comparison is Json { null_is_none = false }
+pub Roster is Json { null_is_none = false }
 
 // A roster whose names of teams and skills have been looked up. It has a crew for each team.
 pub data Staffing { name: Name, crews: List<Crew> }
@@ -85,7 +87,7 @@ pub fn Plan.new(comparison: Comparison) -> Plan fails Mistake {
   check_distinct("team", teams.map(team => team.name))
   check_distinct("roster", rosters.map(roster => roster.name))
   for team in teams { check_team(team, forecast) }
-  for roster in rosters { check_roster(roster, teams, forecast.open_minutes()) }
+  for roster in rosters { check_roster(roster, teams, forecast) }
   if skill_targets is some(targets) { check_skill_targets(targets, forecast) }
   if period_minutes is some(length) { check_periods(length, rosters.size, forecast) }
 
@@ -125,9 +127,7 @@ spec fn is_valid(comparison: Comparison) -> Bool {
     and (every team in teams { is_valid_team(team, forecast) })
     and (comparison.skill_targets is not some(targets) or are_valid_targets(targets, forecast))
     and (comparison.period_minutes is not some(length) or has_room(length, rosters.size, forecast))
-    and every roster in rosters {
-      is_valid_roster(roster, teams, forecast.demand[0].calls.size * forecast.interval_minutes)
-    }
+    and every roster in rosters { is_valid_roster(roster, teams, forecast) }
 }
 
 spec fn are_distinct(names: [Name]) -> Bool {
@@ -142,10 +142,28 @@ spec fn is_valid_team(team: Team, forecast: Forecast) -> Bool {
   }
 }
 
-spec fn is_valid_roster(roster: Roster, teams: [Team], open_minutes: Int) -> Bool {
-  roster.shifts.sum(shift => Int(shift.agents)) <= 20_000 and every shift in roster.shifts {
+spec fn is_valid_roster(roster: Roster, teams: [Team], forecast: Forecast) -> Bool {
+  shifts = roster.shifts else []
+  entries = roster.headcounts else []
+  intervals = forecast.demand[0].calls.size
+  (roster.shifts is not none or roster.headcounts is not none)
+    and shifts.sum(shift => Int(shift.agents))
+        + entries.sum(entry => headcount.first_and_rises(entry.agents))
+      <= 20_000
+    and are_valid_shifts(shifts, teams, intervals * forecast.interval_minutes)
+    and are_valid_headcounts(entries, teams, intervals)
+}
+
+spec fn are_valid_shifts(shifts: [Shift], teams: [Team], open_minutes: Int) -> Bool {
+  every shift in shifts {
     shift.start_minute < shift.end_minute <= open_minutes
       and any team in teams { team.name == shift.team }
+  }
+}
+
+spec fn are_valid_headcounts(entries: [Headcount], teams: [Team], intervals: Int) -> Bool {
+  are_distinct(entries.map(entry => entry.team)) and every entry in entries {
+    entry.agents.size == intervals and any team in teams { team.name == entry.team }
   }
 }
 
@@ -191,16 +209,25 @@ spec fn is_staffing_of(staffing: Staffing, roster: Roster, comparison: Compariso
     and every i, crew in staffing.crews {
       has_skills_of(crew, comparison.teams[i], comparison.forecast)
         and has_shifts_of(crew, comparison.teams[i], roster)
+        and has_headcount_of(crew, comparison.teams[i], roster, comparison.forecast)
     }
 }
 
 spec fn has_shifts_of(crew: Crew, team: Team, roster: Roster) -> Bool {
-  asked = roster.shifts.filter(shift => shift.team == team.name)
+  asked = (roster.shifts else []).filter(shift => shift.team == team.name)
   crew.shifts.size == asked.size and every i, shift in crew.shifts {
     shift.agents == asked[i].agents
       and shift.start == asked[i].start_minute * 60_000
       and shift.end == asked[i].end_minute * 60_000
   }
+}
+
+spec fn has_headcount_of(crew: Crew, team: Team, roster: Roster, forecast: Forecast) -> Bool {
+  entries = roster.headcounts else []
+  asked = entries.first_where(entry => entry.team == team.name)
+    else return crew.headcount.agents.is_empty()
+  crew.headcount.agents == asked.agents
+    and crew.headcount.interval == forecast.interval_minutes * 60_000
 }
 
 spec fn has_skills_of(crew: Crew, team: Team, forecast: Forecast) -> Bool {
@@ -209,9 +236,10 @@ spec fn has_skills_of(crew: Crew, team: Team, forecast: Forecast) -> Bool {
 
 fn crew_of(team: Team, roster: Roster, forecast: Forecast) -> Crew {
   claim has_skills_of(result, team, forecast) and has_shifts_of(result, team, roster)
+  claim has_headcount_of(result, team, roster, forecast)
 
   has_skill = forecast.demand.map(line => team.skills.has(line.skill))
-  shifts = roster.shifts.filter(shift => shift.team == team.name).map(shift => {
+  shifts = (roster.shifts else []).filter(shift => shift.team == team.name).map(shift => {
     routing.Shift {
       agents: shift.agents,
       start: minutes(shift.start_minute),
@@ -219,7 +247,10 @@ fn crew_of(team: Team, roster: Roster, forecast: Forecast) -> Crew {
     }
   })
 
-  Crew { has_skill, shifts }
+  entries = roster.headcounts else []
+  entry = entries.first_where(each => each.team == team.name) else return Crew { has_skill, shifts }
+  interval = minutes(forecast.interval_minutes)
+  Crew { has_skill, shifts, headcount: headcount.Headcount { interval, agents: entry.agents } }
 }
 
 fn skill_goals(comparison: Comparison) -> List<SkillGoal> {
@@ -280,25 +311,62 @@ fn check_periods(length: PeriodMinutes, rosters: Size, forecast: Forecast) {
   }
 }
 
-fn check_roster(roster: Roster, teams: [Team], open_minutes: Int) {
-  claim succeeds == is_valid_roster(roster, teams, open_minutes)
+fn check_roster(roster: Roster, teams: [Team], forecast: Forecast) {
+  claim succeeds == is_valid_roster(roster, teams, forecast)
 
-  if roster.shifts.sum(shift => Int(shift.agents)) > max_agents {
-    fail roster.mistake("it has more than {max_agents} agents")
+  if roster.shifts is none and roster.headcounts is none {
+    fail roster.mistake("it has neither shifts nor headcounts")
   }
 
-  for shift in roster.shifts {
-    if not teams.any(team => team.name == shift.team) {
-      fail roster.mistake("there is no team {shift.team}")
-    }
+  shifts = roster.shifts else []
+  entries = roster.headcounts else []
+  stints = entries.sum(entry => count_stints(entry.agents))
+  if shifts.sum(shift => Int(shift.agents)) + stints > max_agents {
+    how = if stints > 0 { ", counting each headcount's first number and every rise" } else { "" }
+    fail roster.mistake("it has more than {max_agents} agents{how}")
+  }
 
+  {
+    check_shifts(shifts, teams, forecast.open_minutes())
+    check_headcounts(entries, teams, forecast.intervals())
+  } catch mistake {
+    fail roster.mistake(mistake.message)
+  }
+}
+
+fn check_shifts(shifts: [Shift], teams: [Team], open_minutes: Int) {
+  claim succeeds == are_valid_shifts(shifts, teams, open_minutes)
+
+  for shift in shifts {
+    check_team_exists(shift.team, teams)
     if shift.end_minute <= shift.start_minute {
-      fail roster.mistake("a shift has to end after it starts")
+      fail Mistake { message: "a shift has to end after it starts" }
     }
 
     if shift.end_minute > open_minutes {
-      fail roster.mistake("a shift ends after the lines close, at minute {open_minutes}")
+      fail Mistake { message: "a shift ends after the lines close, at minute {open_minutes}" }
     }
+  }
+}
+
+fn check_headcounts(entries: [Headcount], teams: [Team], intervals: Size) {
+  claim succeeds == are_valid_headcounts(entries, teams, intervals)
+
+  check_distinct("headcounts: team", entries.map(entry => entry.team))
+  for entry in entries {
+    check_team_exists(entry.team, teams)
+    if entry.agents.size != intervals {
+      fail Mistake {
+        message: "headcounts: team {entry.team} needs one number for each interval, "
+          + "which is {intervals}, and has {entry.agents.size}",
+      }
+    }
+  }
+}
+
+fn check_team_exists(name: Name, teams: [Team]) {
+  if not teams.any(team => team.name == name) {
+    fail Mistake { message: "there is no team {name}" }
   }
 }
 

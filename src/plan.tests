@@ -1,5 +1,5 @@
 import ./forecast { Demand }
-import ./samples { help_desk, three_lines }
+import ./samples { first_shift, help_desk, three_lines }
 
 test "each team becomes a crew, with its own skills and shifts" {
   var comparison = help_desk([3])
@@ -10,12 +10,10 @@ test "each team becomes a crew, with its own skills and shifts" {
   }
 
   comparison.teams.push(Team { name: "both", skills: ["tech", "sales"] })
-  comparison.rosters[0].shifts.push(Shift {
-    team: "both",
-    agents: 2,
-    start_minute: 10,
-    end_minute: 20,
-  })
+  comparison.rosters[0].shifts = [
+    first_shift(comparison),
+    Shift { team: "both", agents: 2, start_minute: 10, end_minute: 20 },
+  ]
 
   plan = Plan(comparison)
   expect plan.max_wait == 20_000
@@ -45,17 +43,46 @@ test "a repeated or unknown name is refused" {
   expect refusal(c => c.teams[0].skills.push("tech")) == "team desk: skill tech is listed twice"
   expect refusal(c => c.teams[0].skills.push("Tech"))
     == "team desk: skill Tech isn't in the forecast"
-  expect refusal(c => c.rosters[0].shifts[0].team = "dusk")
-    == "roster with-3: there is no team dusk"
+  expect refusal(c => first_shift(edit c).team = "dusk") == "roster with-3: there is no team dusk"
 }
 
 test "a roster has to fit the day and the limit on agents" {
-  expect refusal(c => c.rosters[0].shifts[0].start_minute = 60)
+  expect refusal(c => first_shift(edit c).start_minute = 60)
     == "roster with-3: a shift has to end after it starts"
-  expect refusal(c => c.rosters[0].shifts[0].end_minute = 61)
+  expect refusal(c => first_shift(edit c).end_minute = 61)
     == "roster with-3: a shift ends after the lines close, at minute 60"
-  expect refusal(c => c.rosters[1].shifts.push(c.rosters[0].shifts[0]))
-    == "roster with-20000: it has more than 20000 agents"
+  expect refusal(c => c.rosters[1].shifts = [
+    Shift { ..first_shift(c), agents: 20_000 },
+    first_shift(c),
+  ]) == "roster with-20000: it has more than 20000 agents"
+}
+
+test "a headcount joins its team's crew, beside that team's shifts" {
+  var comparison = help_desk([3])
+  comparison.teams.insert(0, Team { name: "spare", skills: [] })
+  comparison.rosters[0].headcounts = [Headcount { team: "desk", agents: [1, 2] }]
+  [spare, desk] = Plan(comparison).rosters[0].crews else panic("there are two teams")
+  expect spare.headcount.agents.is_empty()
+  expect desk.shifts == [routing.Shift { agents: 3, start: 0, end: 3_600_000 }]
+  expect desk.headcount == headcount.Headcount { interval: 1_800_000, agents: [1, 2] }
+}
+
+test "the limit on agents is for all of a roster's shifts and headcounts together" {
+  (last, expected) = each<(AgentCount, Text)>(
+    (9997, "accepted"),
+    (
+      9998,
+      "roster with-3: it has more than 20000 agents, "
+        + "counting each headcount's first number and every rise",
+    ),
+  )
+  expect refusal(c => {
+    c.teams.push(Team { name: "spare", skills: [] })
+    c.rosters[0].headcounts = [
+      Headcount { team: "desk", agents: [10_000, 0] },
+      Headcount { team: "spare", agents: [5000, last] },
+    ]
+  }) == expected
 }
 
 const sales_target = SkillTarget { skill: "sales", share: 0.5, within_seconds: 60 }

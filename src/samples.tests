@@ -22,6 +22,10 @@ pub fn help_desk(agent_counts: [Int]) -> Comparison {
   }
 }
 
+pub fn first_shift(comparison: Comparison) -> edit Shift {
+  (comparison.rosters[0].shifts else panic("the sample has shifts"))[0]
+}
+
 // The help desk's agents also take `sales` calls, and nobody takes the rare `legal` ones.
 pub fn three_lines(agent_counts: [Int]) -> Comparison {
   var comparison = help_desk(agent_counts)

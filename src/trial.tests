@@ -1,6 +1,6 @@
 import ./forecast { Demand, Forecast, Name }
 import ./plan { Comparison, Goal, PeriodMinutes, SkillTarget }
-import ./samples { help_desk, three_lines }
+import ./samples { first_shift, help_desk, three_lines }
 
 fn finished(comparison: Comparison, effort: Int = 10_000) -> Trial {
   var trial = Trial(Plan(comparison))
@@ -58,7 +58,7 @@ test "each roster has met all the callers of its days" {
 // agents answer P(N <= 10) = 58.30% at once, and E[max(N - 11, 0)] / 10 = 8.34% hang up.
 test "a steady day agrees with queueing theory" {
   var comparison = help_desk([11])
-  comparison.rosters[0].shifts[0].end_minute = 1440
+  first_shift(edit comparison).end_minute = 1440
   comparison.target = Goal { share: 0.583, within_seconds: 0 }
   comparison.max_days = 30
   comparison.forecast = Forecast {
@@ -77,7 +77,7 @@ test "a steady day agrees with queueing theory" {
 // 95%.
 test "a quiet line that is exactly on target gets a verdict for at most 1 seed in 100" {
   var comparison = help_desk([9])
-  comparison.rosters[0].shifts[0].end_minute = 57
+  first_shift(edit comparison).end_minute = 57
   comparison.target.share = 0.95
   comparison.max_days = 500
   comparison.forecast = Forecast {
@@ -133,7 +133,7 @@ test "64 quiet skills that are exactly on target get a verdict for at most 1 see
   set_time_limit(120s)
   names: List<Name> = List.filled_by<Name>(64, n => "{n}")
   var comparison = help_desk([64])
-  comparison.rosters[0].shifts[0].end_minute = 3
+  first_shift(edit comparison).end_minute = 3
   comparison.teams[0].skills = names
   comparison.target.share = 0.01
   comparison.skill_targets =
