@@ -2,7 +2,8 @@
 """Runs the largest comparison that the limits allow, and many comparisons at once."""
 import json
 
-from support.harness import ENDLESS, QUICK, Client, count_periods, detailed, largest, server
+from support.harness import ENDLESS, QUICK, Client, server
+from support.harness import count_periods, counted, detailed, help_desk, largest, most_numbers
 
 with server():
     client = Client()
@@ -20,6 +21,24 @@ with server():
     by_skill = client.next_ending()
     assert count_periods(by_skill) == 32 * 64 * 4
     assert [r["calls"] for r in by_skill["rosters"]] == [r["calls"] for r in result["rosters"]]
+
+    # Headcounts have the most numbers that fit in a line, and then the most agents in each shape.
+    busiest = help_desk([173.6] * 1440, [20_000])
+    for comparison in [
+        most_numbers(),
+        counted(largest(), rosters=1, teams=64, agents=([104] * 470 + [0] * 10) * 3),
+        counted(busiest, rosters=32, teams=1, agents=[n * 20_000 // 1439 for n in range(1440)]),
+        counted(busiest, rosters=32, teams=1, agents=[587, 560] * 720),
+        counted(busiest, rosters=32, teams=1, agents=[20_000] * 1440),
+    ]:
+        client.send("compare", "counted", **comparison, max_days=1)
+        result = client.next_ending()
+        assert result.get("status") == "out_of_days", result
+        assert all(roster["calls"] == result["rosters"][0]["calls"] for roster in result["rosters"])
+
+    # The last of those never changes.
+    client.send("compare", "one shift", **busiest, max_days=1)
+    assert client.next_ending()["rosters"][0]["calls"] == result["rosters"][0]["calls"]
 
     # A result may be longer than a request.
     client.send("compare", "long", **{**detailed(skills=64, rosters=32, periods=4), "max_days": 1})

@@ -5,7 +5,8 @@ import socket
 import time
 from concurrent.futures import ThreadPoolExecutor
 
-from support.harness import DETAILED, Client, detailed, encode, help_desk, largest, server
+from support.harness import DETAILED, Client, server
+from support.harness import detailed, encode, help_desk, largest, most_numbers
 
 
 def ping(client):
@@ -53,10 +54,16 @@ BUSY_DAY = help_desk([170] * 1440, range(2000, 2032))
 BUSY_DAY["target"]["share"] = 0.99
 LONG_LIST = {**BUSY_DAY, "teams": [{"name": "desk", "skills": ["a"] * 250_000}]}
 
+# A headcount's numbers make the largest plans. Nobody calls, so there's never a verdict.
+HEADCOUNTS = {**most_numbers(), "max_days": 100_000}
+HEADCOUNTS["forecast"]["demand"][0]["calls"] = [1e-15] * 1440
+
 for memory, comparisons, expected in [
     ("128M", [LARGE_PLAN] * 4, {"shutdown", "busy"}),
     ("128M", [BUSY_DAY] * 16, {"shutdown"}),
     ("128M", [DETAILED], {"shutdown", "busy"}),
+    ("128M", [HEADCOUNTS] * 4, {"shutdown", "busy"}),
+    ("256M", [HEADCOUNTS] * 4 + [BUSY_DAY] * 4, {"shutdown", "busy"}),
     ("256M", [LARGE_PLAN] * 4 + [BUSY_DAY] * 4, {"shutdown", "busy"}),
     ("256M", [LONG_LIST] + [BUSY_DAY] * 8, {"shutdown", "invalid"}),
     ("512M", [LARGE_PLAN] * 6, {"shutdown", "busy"}),

@@ -120,6 +120,20 @@ def largest():
     }
 
 
+def counted(comparison, rosters, teams, agents):
+    """Replaces the rosters with some that give this headcount to each of the first teams."""
+    entries = [{"team": team["name"], "agents": agents} for team in comparison["teams"][:teams]]
+    rosters = [{"name": str(n), "headcounts": entries} for n in range(rosters)]
+    return {**comparison, "rosters": rosters}
+
+
+def most_numbers():
+    """Nearly all of the line's 1 MiB is headcounts, and each roster has nearly 20,000 stints."""
+    comparison = help_desk([170] * 1440, [])
+    comparison["teams"] = [{"name": str(n), "skills": ["tech"]} for n in range(11)]
+    return counted(comparison, rosters=32, teams=11, agents=[5, 0, 0, 0] * 360)
+
+
 def detailed(skills, rosters, periods):
     """Every skill has the longest name, and a target that can't be cleared."""
     names = [str(n).ljust(128, "x") for n in range(skills)]
