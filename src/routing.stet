@@ -38,8 +38,9 @@ fn Agent.leaves_at(self) -> Milliseconds { @rank / ranks_per_moment }
 // The agent's number in their headcount, or 0 if they're a shift's.
 fn Agent.number(self) -> Size { @rank % ranks_per_moment }
 
-// A crew's agents during the day.
-type Pool { agents: Heap<Agent>, timetable: Timetable }
+// A crew's agents during the day. For the proof, `members` has them by position, even those who
+// have left.
+type Pool { agents: Heap<Agent>, timetable: Timetable, members: ProofOnly<List<Agent>> }
 
 // The agent at the front of a crew, who could take a call.
 type Candidate { crew: Size, agent: Agent }
@@ -55,7 +56,7 @@ pub fn serve(crews: [Crew], callers: [Caller], closing: Milliseconds) -> List<Ou
   claim any pickups: List<Pickup?> { keeps_rules(pickups, result, callers, crews) }
 
   var pools = crews.map(crew => Pool.of(crew)), outcomes = List<Outcome>()
-  var diary: ProofOnly<Diary> = proof_only(empty_diary(crews))
+  var diary: ProofOnly<Diary> = proof_only(Diary { pickups: [] })
   for at, caller in callers {
     invariant outcomes.size == at and diary.pickups.size == at
     invariant every i, outcome in outcomes { is_pickup_of(diary.pickups[i], outcome, callers[i]) }
@@ -63,8 +64,8 @@ pub fn serve(crews: [Crew], callers: [Caller], closing: Milliseconds) -> List<Ou
       waits_only_for(diary.pickups[..i], outcome, callers[i], crews)
     }
 
-    invariant if at < callers.size { diary.has_no_gaps(crews, callers[at].arrival) }
-    invariant if at < callers.size { diary.matches(pools, callers[at].arrival) }
+    invariant if at < callers.size { diary.has_no_gaps(crews, pools, callers[at].arrival) }
+    invariant if at < callers.size { are_in_step(pools, callers[at].arrival) }
 
     outcomes.push(serve_one(crews, edit pools, caller, closing, edit diary))
   }
@@ -77,9 +78,14 @@ pub fn serve(crews: [Crew], callers: [Caller], closing: Milliseconds) -> List<Ou
 // An agent is on a call from `start` until just before `end`.
 spec data Pickup { crew: Int, agent: Int, start: Int, end: Int }
 
-// An agent's number in their crew is their position in this list.
+// An agent is known by their position in their crew. It starts with this list, and the headcount's
+// agents follow in order of number.
 spec fn shift_of_each_agent(shifts: [Shift]) -> [Shift] {
   shifts.flat_map(shift => range_list(0, shift.agents).map(_ => shift))
+}
+
+spec fn Crew.number_at(self, position: Int) -> Int {
+  position - shift_of_each_agent(@shifts).size + 1
 }
 
 spec fn keeps_rules(
@@ -104,9 +110,14 @@ spec fn is_pickup_of(pickup: Pickup?, outcome: Outcome, caller: Caller) -> Bool 
 }
 
 spec fn is_on_shift(crews: [Crew], crew: Int, agent: Int, time: Int) -> Bool {
-  0 <= crew < crews.size
-    and shift_of_each_agent(crews[crew].shifts).get(agent) is some(shift)
-    and shift.start <= time < shift.end
+  0 <= crew < crews.size and crews[crew].is_on_duty(agent, time)
+}
+
+spec fn Crew.is_on_duty(self, position: Int, time: Int) -> Bool {
+  match shift_of_each_agent(@shifts).get(position) {
+    some(shift) => shift.start <= time < shift.end
+    none => @headcount.is_on_duty(@number_at(position), time)
+  }
 }
 
 spec fn are_during_shifts(pickups: [Pickup?], crews: [Crew]) -> Bool {
@@ -176,58 +187,53 @@ fn serve_one(
   closing: Milliseconds,
   edit diary: ProofOnly<Diary>,
 ) -> Outcome {
-  proved require diary.is_sound(crews) and diary.matches(pools, caller.arrival)
-  proved require are_heaps(pools) and diary.has_no_gaps(crews, caller.arrival)
+  proved require diary.is_sound(crews, pools) and are_in_step(pools, caller.arrival)
+  proved require diary.has_no_gaps(crews, pools, caller.arrival)
 
-  claim diary.is_sound(crews) and diary.matches(pools, caller.arrival)
-  claim are_heaps(pools) and diary.has_no_gaps(crews, caller.arrival)
+  claim diary.is_sound(crews, pools) and are_in_step(pools, caller.arrival)
+  claim diary.has_no_gaps(crews, pools, caller.arrival)
   claim is_possible(result, caller, crews, closing)
   claim diary.pickups.size == old diary.pickups.size + 1
     and (old diary.pickups).is_prefix_of(diary.pickups)
   claim is_pickup_of(diary.pickups[old diary.pickups.size], result, caller)
-  claim waits_only_for(old diary.pickups, result, caller, crews) by {
-    all_are_busy(old diary, old pools, result, caller, crews)
-  }
+  claim waits_only_for(old diary.pickups, result, caller, crews)
 
   hangs_up_at = caller.arrival + caller.patience
-  if first_free(crews, edit pools, caller) is some(Candidate { crew, agent }) {
+  best = first_free(crews, edit pools, caller)
+  spec before = pools
+  proof moving_on_is_sound(diary, crews, old pools, pools, caller.arrival)
+  if best is some(Candidate { crew, agent }) {
     answered_at = max(agent.free_at, caller.arrival)
     if answered_at <= hangs_up_at {
+      outcome = Outcome.answered(crew, answered_at - caller.arrival)
       busy = Agent { ..agent, free_at: answered_at + caller.handle_time }
-      spec before = pools[crew].agents.items()
-      pools[crew].agents.replace_first(busy, is_ahead)
-      proof alike_has(before, diary.agents[crew], agent, caller.arrival)
-      proof alike_after_pickup(
-        before,
-        pools[crew].agents.items(),
-        diary.agents[crew],
-        diary.agents[crew].find(agent) else 0,
-        busy,
-        caller.arrival,
-      )
-      proof pickup_is_sound(diary, crews, crew, agent, busy, answered_at)
-      diary = proof_only(diary.with_pickup(crew, agent, busy, answered_at))
-      return :answered(crew, answered_at - caller.arrival)
+      spec call = Pickup {
+        crew,
+        agent: pools[crew].front_member(),
+        start: answered_at,
+        end: busy.free_at,
+      }
+
+      proof all_are_busy(diary, pools, outcome, caller, crews)
+      pools[crew].replace_front(busy, proof_only(caller.arrival))
+      proof pickup_is_sound(diary, crews, before, pools, call, caller.arrival)
+      diary = proof_only(diary.with_entry(call))
+      return outcome
     }
   }
 
-  diary = proof_only(diary.with_miss())
+  proof all_are_busy(diary, pools, :hung_up, caller, crews)
+  diary = proof_only(diary.with_entry(none))
   if hangs_up_at < closing { :hung_up } else { :still_waiting }
 }
 
 // Finds the agent with the caller's skill who is free first. A tie goes to the earlier crew.
 fn first_free(crews: [Crew], edit pools: [Pool], caller: Caller) -> Candidate? {
-  proved require are_heaps(pools) and pools.size == crews.size
+  proved require are_in_step(pools, caller.arrival) and pools.size == crews.size
 
-  claim are_heaps(pools)
+  claim are_in_step(pools, caller.arrival) and have_moved_on(old pools, pools, caller.arrival)
   claim every i, crew in crews {
-    if crew.has_skill.get(caller.skill) == true {
-      is_first_of(result, (old pools)[i].agents.items(), caller.arrival)
-    }
-  }
-
-  claim every i, pool in pools {
-    are_alike(pool.agents.items(), (old pools)[i].agents.items(), caller.arrival)
+    if crew.has_skill.get(caller.skill) == true { is_first_of(result, pools[i].agents.items()) }
   }
 
   claim if result is some(Candidate { crew, agent }) {
@@ -235,7 +241,7 @@ fn first_free(crews: [Crew], edit pools: [Pool], caller: Caller) -> Candidate? {
       and crew < pools.size
       and crews[crew].has_skill.get(caller.skill) == true
       and pools[crew].agents.items().first() == agent
-      and can_take_more(agent, caller.arrival)
+      and max(agent.free_at, caller.arrival) < agent.leaves_at()
   }
 
   var best: Candidate? = none
@@ -251,18 +257,12 @@ fn first_free(crews: [Crew], edit pools: [Pool], caller: Caller) -> Candidate? {
 
 // Returns the front agent, after moving on any who go off duty before they could take another call.
 fn Pool.next_on_shift(edit self, now: Milliseconds) -> Agent? {
-  proved require is_heap(@agents.items(), is_ahead)
+  proved require @is_in_step(now)
 
-  claim is_heap(@agents.items(), is_ahead)
-  claim every other in (old @agents).items() {
-    if can_take_more(other, now) { result is some(agent) and agent.free_at <= other.free_at }
-  } by {
-    front_is_first((old @agents).items(), @agents.items(), now)
-  }
-
-  claim are_alike(@agents.items(), (old @agents).items(), now)
+  claim @is_in_step(now) and @has_moved_on_from(old self, now)
+  claim every other in @agents.items() { result is some(agent) and agent.free_at <= other.free_at }
   claim result == @agents.items().first()
-  claim if result is some(agent) { can_take_more(agent, now) }
+  claim if result is some(agent) { max(agent.free_at, now) < agent.leaves_at() }
 
   loop {
     agent = try @agents.peek()
@@ -274,19 +274,54 @@ fn Pool.next_on_shift(edit self, now: Milliseconds) -> Agent? {
 // Moves the front agent on to the next stint in which they could take a call, or drops them if
 // there's none. One who comes back during a call finishes it first.
 fn Pool.go_off_duty(edit self, now: Milliseconds) {
+  proved require @is_in_step(now)
+  proved require @agents.items().first() is some(front)
+    and max(front.free_at, now) >= front.leaves_at()
+
+  claim @is_in_step(now) and @has_moved_on_from(old self, now)
+
   hint.no_inline()  // This is rare, and would slow the search for a free agent.
   agent = @agents.peek() else panic("the crew has a front agent")
   number = agent.number()
   if number > 0 and @timetable.stint_from(number, max(agent.free_at, now)) is some(stint) {
-    @agents.replace_first(Agent(max(agent.free_at, stint.start), stint.end, number), is_ahead)
+    @replace_front(Agent(max(agent.free_at, stint.start), stint.end, number), proof_only(now))
   } else {
     @agents.pop(is_ahead)
   }
 }
 
+fn Pool.replace_front(edit self, agent: Agent, now: ProofOnly<Int>) {
+  proved require @is_in_step(now)
+  proved require @agents.items().first() is some(front)
+    and can_take_more(front, @timetable.headcount, now)
+
+  spec position = (old self).front_member()
+  claim @is_in_step(now)
+  claim (old @members).get(position) == (old @agents).items().first()
+  claim @members == (old @members).with_item_at(position, agent)
+
+  spec before = @agents.items()
+  @agents.replace_first(agent, is_ahead)
+  proof alike_has(before, @members, before[0], @timetable.headcount, now)
+  proof alike_after_change(
+    before,
+    @agents.items(),
+    @members,
+    position,
+    agent,
+    @timetable.headcount,
+    now,
+  )
+  @members = proof_only(@members.with_item_at(position, agent))
+}
+
 fn Pool.of(crew: Crew) -> Pool {
-  claim is_permutation(result.agents.items(), fresh_agents(crew.shifts))
-  claim is_heap(result.agents.items(), is_ahead)
+  claim result.is_for(crew) and result.is_in_step(0)
+
+  // Each agent is free from their first moment on duty.
+  claim every position, agent in result.members {
+    every time in 0..agent.free_at { not crew.is_on_duty(position, time) }
+  }
 
   var agents = List<Agent>()
   for at, shift in crew.shifts {
@@ -296,12 +331,18 @@ fn Pool.of(crew: Crew) -> Pool {
   }
 
   timetable = Timetable.of(crew.headcount)
-  for number in 1..=timetable.agents() {
+  for number in 1..timetable.agents() + 1 {
+    invariant crew.number_at(agents.size) == number
+    invariant every position, agent in agents { fits_duty(agent, crew, position) }
+    invariant every position, agent in agents {
+      every time in 0..agent.free_at { not crew.is_on_duty(position, time) }
+    }
+
     first = timetable.stint_from(number, 0) else panic("each of a headcount's agents has a stint")
     agents.push(Agent(first.start, first.end, number))
   }
 
-  Pool { agents: Heap.of(agents, is_ahead), timetable }
+  Pool { members: proof_only(agents), agents: Heap.of(agents, is_ahead), timetable }
 }
 
 // Of two agents who are free at the same moment, the one who leaves first takes the call, and then
