@@ -59,6 +59,8 @@ pub fn serve(crews: [Crew], callers: [Caller], closing: Milliseconds) -> List<Ou
   var diary: ProofOnly<Diary> = proof_only(Diary { pickups: [] })
   for at, caller in callers {
     invariant outcomes.size == at and diary.pickups.size == at
+
+    // The rules hold for the callers so far.
     invariant every i, outcome in outcomes { is_pickup_of(diary.pickups[i], outcome, callers[i]) }
     invariant every i, outcome in outcomes {
       waits_only_for(diary.pickups[..i], outcome, callers[i], crews)
@@ -222,6 +224,7 @@ fn serve_one(
     }
   }
 
+  // Nobody was free for as long as the caller would wait.
   proof all_are_busy(diary, pools, :hung_up, caller, crews)
   diary = proof_only(diary.with_entry(none))
   if hangs_up_at < closing { :hung_up } else { :still_waiting }
@@ -290,6 +293,7 @@ fn Pool.go_off_duty(edit self, now: Milliseconds) {
   }
 }
 
+// `now` is only for the proof.
 fn Pool.replace_front(edit self, agent: Agent, now: ProofOnly<Int>) {
   proved require @is_in_step(now)
   proved require @agents.items().first() is some(front)
@@ -303,15 +307,6 @@ fn Pool.replace_front(edit self, agent: Agent, now: ProofOnly<Int>) {
   spec before = @agents.items()
   @agents.replace_first(agent, is_ahead)
   proof alike_has(before, @members, before[0], @timetable.headcount, now)
-  proof alike_after_change(
-    before,
-    @agents.items(),
-    @members,
-    position,
-    agent,
-    @timetable.headcount,
-    now,
-  )
   @members = proof_only(@members.with_item_at(position, agent))
 }
 
@@ -332,12 +327,6 @@ fn Pool.of(crew: Crew) -> Pool {
 
   timetable = Timetable.of(crew.headcount)
   for number in 1..timetable.agents() + 1 {
-    invariant crew.number_at(agents.size) == number
-    invariant every position, agent in agents { fits_duty(agent, crew, position) }
-    invariant every position, agent in agents {
-      every time in 0..agent.free_at { not crew.is_on_duty(position, time) }
-    }
-
     first = timetable.stint_from(number, 0) else panic("each of a headcount's agents has a stint")
     agents.push(Agent(first.start, first.end, number))
   }

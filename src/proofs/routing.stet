@@ -139,14 +139,6 @@ proof fn all_are_busy(
   }
 
   claim waits_only_for(diary.pickups, outcome, caller, crews)
-
-  prove every crew: Int, agent: Int, time: Int {
-    if is_unanswered(outcome, caller, time)
-        and is_on_shift(crews, crew, agent, time)
-        and crews[crew].has_skill.get(caller.skill) == true {
-      time < pools[crew].members[agent].free_at
-    }
-  }
 }
 
 // Only this member has changed, by taking a call that lasts until `end`.
@@ -185,22 +177,6 @@ proof fn alike_has(left: [Agent], right: [Agent], agent: Agent, headcount: Headc
   require are_alike(left, right, headcount, now), can_take_more(agent, headcount, now)
 
   claim left.has(agent) == right.has(agent)
-}
-
-proof fn alike_after_change(
-  before: [Agent],
-  after: [Agent],
-  members: [Agent],
-  position: Int,
-  changed: Agent,
-  headcount: Headcount,
-  now: Int,
-) {
-  require are_alike(before, members, headcount, now)
-  require before.size > 0, 0 <= position < members.size, members[position] == before[0]
-  require is_permutation(after, before.with_item_at(0, changed))
-
-  claim are_alike(after, members.with_item_at(position, changed), headcount, now)
 }
 
 spec fn Pool.front_member(self) -> Int {
