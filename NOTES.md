@@ -21,7 +21,7 @@
 - Hang-ups and callers left waiting at closing time are misses. A share is calls answered on time out of all callers, so even a quick hang-up counts against it.
 - Targets are for the long run. A roster that is above can still miss a target on one day or in one period, and can do badly for a skill that has no target.
 - The forecast is taken as right. Days differ only by chance, so a quote has no allowance for a forecast that is too low.
-- Separate shifts are different people. A new shift's agents start free while the old one's finish their calls, so back-to-back shifts look better than the same numbers in `headcounts`. With 20 four-minute calls a minute, 76 agents score 75% as one eight-hour shift, and 83% as sixteen half-hour shifts.
+- Separate shifts are different people. A new shift's agents start free while the old one's finish their calls, so a headcount that is entered as back-to-back shifts looks better than it is. With 20 four-minute calls a minute, 76 agents score 75% as one eight-hour shift, and 83% as sixteen half-hour shifts. Enter it as `headcounts` instead.
 - Very high targets may stay too close. Even a roster that misses no call takes 710 days to clear 99%, or more with skill targets, and more than the default 2,000 to clear 99.7%. None is ever above 99.99%, or below 0.01%.
 - There are no quotas, beyond 64 comparisons for each connection. A client who opens many connections can get the others refused as `busy`, or slow them.
 - There is no sign-in. Anyone who can reach the port may call, and a connection sees only its own calls.

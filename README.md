@@ -44,6 +44,19 @@ Now `peak cover` is `below` after 42 days. It answers 82% of all calls on time, 
    "calls":{"offered":2862,"answered":2534,"on_time":1809,"hung_up":318,"still_waiting":10}}]}
 ```
 
+If your planning tool gives a headcount for each interval, enter it as `headcounts`. Don't enter it as back-to-back shifts: separate shifts are different people, who start free while the last ones finish their calls, so 18 agents can pass a target that needs 22. [examples/headcounts.json](examples/headcounts.json) is the first morning again, with rosters like this one:
+
+```json
+{"name": "peak cover", "headcounts": [
+  {"team": "clerks", "agents": [4, 4, 4, 4]},
+  {"team": "seniors", "agents": [5, 8, 8, 5]}
+]}
+```
+
+It gets the same last result as the first example:
+
+    python3 examples/ask.py 9000 examples/headcounts.json
+
 The server saves nothing, and has no sign-in or TLS, so keep it on a network that you trust.
 
 ## Protocol
@@ -62,12 +75,23 @@ Each message is one line of JSON that ends in a newline. A request may have at m
 |-|-|
 | `forecast` | `interval_minutes`, and the `demand` for up to 64 skills. Each has its expected `calls` in each interval, and its mean `handle_seconds` and `patience_seconds`. The intervals make up the day, which may have up to 24 hours and 250,000 calls |
 | `teams` | Up to 64 kinds of agent, each with a `name` and its `skills` |
-| `rosters` | Up to 32, each with a `name`, and up to 2,000 `shifts` with 20,000 agents in all. A shift has a `team`, a number of `agents`, and a `start_minute` and `end_minute` that count from opening |
+| `rosters` | Up to 32, each with a `name`, and `shifts`, `headcounts` or both |
 | `target` | The `share` of callers to answer `within_seconds`. It's between 0 and 1, with up to four decimal places |
 | `skill_targets` | Optional. A list, which may be empty, of a `skill` with its own `share` and `within_seconds`. Those have the limits of `target`, which still covers all callers. A skill may have one target, and must have calls in the forecast |
 | `period_minutes` | Optional. Cuts the day into periods of 1 to 1,440 minutes from opening, of which the last may be shorter. Rosters times skills times periods may be at most 10,000 |
 | `max_days` | When to give up on close rosters: 2,000 by default, and at most 100,000 |
 | `seed` | Picks the callers. It's 1 by default, so the same request gets the same answer |
+
+### A roster
+
+| Field | Meaning |
+|-|-|
+| `shifts` | A list of up to 2,000. A shift has a `team`, a number of `agents`, and a `start_minute` and `end_minute` that count from opening |
+| `headcounts` | A list, which may be empty, with at most one entry for each team. An entry has the `team`, and in `agents` a whole number from 0 to 20,000 for each of the forecast's intervals |
+
+A headcount describes the same people all day, and the shifts' agents are extra people, even in the same team. In an interval whose number is n, agents 1 to n are on duty. Nothing happens to one who stays on duty when the interval changes. One who goes off finishes their call, as at the end of a shift. One who comes on is free at once, unless they're still on a call from before.
+
+A roster may have 20,000 agents. That counts its shifts' agents, each headcount's first number, and every rise from one interval to the next.
 
 ### A result
 
@@ -101,7 +125,7 @@ An error has the `type` `error`, a `code` and a `message`. One with an `id` refu
 
 ## Speed
 
-On a four-core machine, ten close rosters for 9,600 calls a day took about a second. The largest comparison that's allowed took 1.6 s for each simulated day, and 25 MB. Counting by skill and period added under a tenth to either time. Each comparison uses one core, and when there are more comparisons than cores they take turns.
+On a four-core machine, ten close rosters for 9,600 calls a day took about a second. The largest comparison that's allowed took 1.6 s for each simulated day, and 25 MB. Counting by skill and period added under a tenth to either time. On lines that busy, a headcount took at most a tenth longer than one shift of its size. Each comparison uses one core, and when there are more comparisons than cores they take turns.
 
 Give the server at least 128 MB, and 3 MB more for each client that sends or gets lines of about 1 MiB. It uses `STET_MEMORY` or its container's limit, keeps a quarter of that for simulating, and refuses a comparison as `busy` when the rest is short. With less, it may run out while reading a request, which resets that connection.
 
@@ -111,11 +135,11 @@ The largest results take about 5 ms each to send, so a shutdown has time for a f
 
 Each item says what's proved, and then where that proof stops.
 
-- **Your request.** The plan has your forecast, target, skill targets, length of period, seed, limit on days, and each roster's name, shifts and skills. Once a comparison has been read, it gets a plan exactly when no name is repeated, its teams and skills exist, its shifts fit the day, no roster has too many agents, each skill target is for a different skill that has calls, and there are at most 10,000 periods. Reading it from JSON, and handing the plan to a worker, are only tested.
+- **Your request.** The plan has your forecast, target, skill targets, length of period, seed, limit on days, and each roster's name, shifts, headcounts and skills. Once a comparison has been read, it gets a plan exactly when no name is repeated, its teams and skills exist, each roster has `shifts` or `headcounts`, its shifts fit the day, each headcount is the only one for its team in its roster and has a number for each interval, no roster has too many agents, each skill target is for a different skill that has calls, and there are at most 10,000 periods. Reading it from JSON, and handing the plan to a worker, are only tested.
 - **The same callers.** Each day gives the same callers, in order of arrival, to every roster that is still too close, and leaves the others as they were. However the work is split into turns, a roster's numbers are those that it would get alone. Over the same days, its own counts are the same with and without skill targets and periods. That the callers follow the seed, and each skill's rate, handle time and patience, is only tested.
 - **Counting.** Every caller gets one outcome and is counted under it, using your closing time and `within_seconds`. So answered, hung up and still waiting add up to the calls offered. The share is on-time calls out of all calls, to four places.
 - **Skills and periods.** Each period counts exactly its skill's callers who arrived in it, by that skill's seconds, and has their share to four places. The periods cover the day, in order. They sum to the skill's five counts, and the skills sum to the roster's offered, answered, hung up and still waiting, and to its on-time calls when all use the same seconds.
-- **Agents.** A call is only answered by a team that you gave its skill, and within the caller's patience. The answered calls can be shared among each team's agents so that all of these hold at once: nobody takes two calls at a time or picks one up outside their shift, and a caller only waits or hangs up while every skilled agent on shift is busy with an earlier caller. Which of several free agents gets a call is only tested, against a tick-by-tick model. Whole days are tested against queueing theory.
+- **Agents.** A call is only answered by a team that you gave its skill, and within the caller's patience. The answered calls can be shared among each team's agents so that all of these hold at once: nobody takes two calls at a time or picks one up while off duty, and a caller only waits or hangs up while every skilled agent on duty is busy with an earlier caller. That covers shifts, and a headcount's numbered agents, even those who go off duty and come back. Which of several free agents gets a call is only tested, against a tick-by-tick model. That a headcount that never changes gives the results of one all-day shift is only tested too. Whole days are tested against queueing theory.
 - **Verdicts.** A target is `above` or `below` exactly when the range shown with it clears it, and never when its counted share says otherwise. A roster is `above` exactly when all of its targets are, and `below` exactly when any is. No roster misses a day unless it has its verdict, and no day is run after the last verdict or past `max_days`. That the range is wide enough is only tested. The 99% is an approximation, and is for each roster separately. In the tests, which include quiet lines, all-or-nothing days and up to 65 targets, the range for any of a roster's targets misses its true share in at most 1 run of 100.
 - **Reports.** Each is made with the comparison's days, and with each roster's own days, counts, range and verdict. It has skills and periods exactly when you asked for them. Progress is sent without its periods, and a last result is sent whole. It's made `settled` exactly when every roster has a verdict. Writing it as JSON is only tested.
 - **Ending once.** In a connection's table of comparisons, no two share an id. Progress, a cancel or a failure changes only the one that it names, and a shutdown ends all that are running. One that is stopped keeps its results, and nothing changes a last result. A comparison leaves the table only when its last result is taken for sending, which happens once. Each result that is taken is passed to the connection once, unless sending fails. Unless a connection breaks, or its task is killed, the server only closes it after finding the table empty. That the server's tasks take the other steps, so that the last result does arrive and the work stops, is only tested: with concurrent clients, reused ids, slow readers, bad lines, cancels and shutdowns.

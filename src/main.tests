@@ -396,6 +396,15 @@ test "the morning's rosters get the same results as headcounts" with scenarios {
   })
 }
 
+const by_headcount: [u8] = embed "../examples/headcounts.json"
+
+test "the example with headcounts gives the first example's result" with scenarios {
+  with_server(() => {
+    expect outcome("acme", send("a", [by_headcount.utf8_lossy().replace("\n", "")]))
+      == outcome("acme", send("a", [morning.utf8_lossy().replace("\n", "")]))
+  })
+}
+
 test "a headcount's agents are extra to the shifts', and an empty list adds nobody" with scenarios {
   rosters = [
     roster_of("lean", [all_morning([("clerks", 4), ("seniors", 4)]), headcounts([])]),
