@@ -3,7 +3,6 @@
 // A free agent takes the longest-waiting call that they have the skill for, and a new call goes to
 // the skilled agent who has been free the longest. Under those rules no caller is delayed by a
 // later one. So callers are settled one at a time in order of arrival, with no queue of events.
-import hint
 import ./forecast { Caller, Milliseconds, TimeOfDay, is_in_order }
 import ./headcount { AgentCount, Headcount, Timetable }
 
@@ -37,6 +36,8 @@ fn Agent.leaves_at(self) -> Milliseconds { @rank / ranks_per_moment }
 
 // The agent's number in their headcount, or 0 if they're a shift's.
 fn Agent.number(self) -> Size { @rank % ranks_per_moment }
+
+fn Agent.can_pick_up(self, now: Milliseconds) -> Bool { max(@free_at, now) < @leaves_at() }
 
 // A crew's agents during the day. For the proof, `members` has them by position, even those who
 // have left.
@@ -247,10 +248,22 @@ fn first_free(crews: [Crew], edit pools: [Pool], caller: Caller) -> Candidate? {
       and max(agent.free_at, caller.arrival) < agent.leaves_at()
   }
 
+  // Going off duty never frees anyone sooner, so it can wait until it affects the first agent. That
+  // keeps it out of the search, where it would slow every call.
+  loop {
+    first = try first_at_front(crews, pools, caller.skill)
+    if first.agent.can_pick_up(caller.arrival) { return first }
+    for index, crew in crews {
+      if crew.has_skill[caller.skill] { pools[index].catch_up(caller.arrival) }
+    }
+  }
+}
+
+fn first_at_front(crews: [Crew], pools: [Pool], skill: Size) -> Candidate? {
   var best: Candidate? = none
   for index, crew in crews {
-    if not crew.has_skill[caller.skill] { continue }
-    agent = pools[index].next_on_shift(caller.arrival) else continue
+    if not crew.has_skill[skill] { continue }
+    agent = pools[index].agents.peek() else continue
     if best is some(other) and other.agent.free_at <= agent.free_at { continue }
     best = Candidate { crew: index, agent }
   }
@@ -258,20 +271,14 @@ fn first_free(crews: [Crew], edit pools: [Pool], caller: Caller) -> Candidate? {
   best
 }
 
-// Returns the front agent, after moving on any who go off duty before they could take another call.
-fn Pool.next_on_shift(edit self, now: Milliseconds) -> Agent? {
+// Moves agents on until the one at the front could take another call.
+fn Pool.catch_up(edit self, now: Milliseconds) {
   proved require @is_in_step(now)
 
   claim @is_in_step(now) and @has_moved_on_from(old self, now)
-  claim every other in @agents.items() { result is some(agent) and agent.free_at <= other.free_at }
-  claim result == @agents.items().first()
-  claim if result is some(agent) { max(agent.free_at, now) < agent.leaves_at() }
+  claim if @agents.items().first() is some(agent) { max(agent.free_at, now) < agent.leaves_at() }
 
-  loop {
-    agent = try @agents.peek()
-    if max(agent.free_at, now) < agent.leaves_at() { return agent }
-    @go_off_duty(now)
-  }
+  while @agents.peek() is some(agent) and not agent.can_pick_up(now) { @go_off_duty(now) }
 }
 
 // Moves the front agent on to the next stint in which they could take a call, or drops them if
@@ -283,7 +290,6 @@ fn Pool.go_off_duty(edit self, now: Milliseconds) {
 
   claim @is_in_step(now) and @has_moved_on_from(old self, now)
 
-  hint.no_inline()  // This is rare, and would slow the search for a free agent.
   agent = @agents.peek() else panic("the crew has a front agent")
   number = agent.number()
   if number > 0 and @timetable.stint_from(number, max(agent.free_at, now)) is some(stint) {
