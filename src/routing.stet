@@ -248,27 +248,23 @@ fn first_free(crews: [Crew], edit pools: [Pool], caller: Caller) -> Candidate? {
       and max(agent.free_at, caller.arrival) < agent.leaves_at()
   }
 
-  // Going off duty never frees anyone sooner, so it can wait until it affects the first agent. That
-  // keeps it out of the search, where it would slow every call.
+  // The inner loop is the program's hottest, so it stops for the rare work of catching up.
+  var best: Candidate? = none, index: Size = 0
   loop {
-    first = try first_at_front(crews, pools, caller.skill)
-    if first.agent.can_pick_up(caller.arrival) { return first }
-    for index, crew in crews {
-      if crew.has_skill[caller.skill] { pools[index].catch_up(caller.arrival) }
+    while index < crews.size {
+      if crews[index].has_skill[caller.skill] and pools[index].agents.peek() is some(agent) {
+        if not agent.can_pick_up(caller.arrival) { break }
+        if best is not some(other) or agent.free_at < other.agent.free_at {
+          best = Candidate { crew: index, agent }
+        }
+      }
+
+      index += 1
     }
-  }
-}
 
-fn first_at_front(crews: [Crew], pools: [Pool], skill: Size) -> Candidate? {
-  var best: Candidate? = none
-  for index, crew in crews {
-    if not crew.has_skill[skill] { continue }
-    agent = pools[index].agents.peek() else continue
-    if best is some(other) and other.agent.free_at <= agent.free_at { continue }
-    best = Candidate { crew: index, agent }
+    if index == crews.size { return best }
+    pools[index].catch_up(caller.arrival)
   }
-
-  best
 }
 
 // Moves agents on until the one at the front could take another call.
@@ -324,14 +320,15 @@ fn Pool.of(crew: Crew) -> Pool {
     every time in 0..agent.free_at { not crew.is_on_duty(position, time) }
   }
 
+  timetable = Timetable.of(crew.headcount)
   var agents = List<Agent>()
+  agents.reserve(crew.shifts.sum(shift => Int(shift.agents)) + timetable.agents())
   for at, shift in crew.shifts {
     invariant agents == fresh_agents(crew.shifts[..at])
 
     agents.grow_by(shift.agents, Agent(shift.start, shift.end, 0))
   }
 
-  timetable = Timetable.of(crew.headcount)
   for number in 1..timetable.agents() + 1 {
     first = timetable.stint_from(number, 0) else panic("each of a headcount's agents has a stint")
     agents.push(Agent(first.start, first.end, number))
