@@ -61,8 +61,10 @@ pub fn serve(crews: [Crew], callers: [Caller], closing: Milliseconds) -> List<Ou
   for at, caller in callers {
     invariant outcomes.size == at and diary.pickups.size == at
 
-    // The rules hold for the callers so far.
+    // The diary agrees with the outcomes so far.
     invariant every i, outcome in outcomes { is_pickup_of(diary.pickups[i], outcome, callers[i]) }
+
+    // Nobody so far has waited beside an idle agent.
     invariant every i, outcome in outcomes {
       waits_only_for(diary.pickups[..i], outcome, callers[i], crews)
     }
@@ -204,6 +206,8 @@ fn serve_one(
   hangs_up_at = caller.arrival + caller.patience
   best = first_free(crews, edit pools, caller)
   spec before = pools
+
+  // An agent who was moved on to a later stint still isn't free before their last call ends.
   proof moving_on_is_sound(diary, crews, old pools, pools, caller.arrival)
   if best is some(Candidate { crew, agent }) {
     answered_at = max(agent.free_at, caller.arrival)
