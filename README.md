@@ -133,17 +133,24 @@ The largest results take about 5 ms each to send, so a shutdown has time for a f
 
 ## What's proved and what's tested
 
-Each item says what's proved, and then where that proof stops.
+The proofs cover checking a request, simulating it, and making its results. Reading and writing JSON, and the tasks that pass work and results between those steps, are only tested. Each item says what's proved, and then where that proof stops.
 
-- **Your request.** The plan has your forecast, target, skill targets, length of period, seed, limit on days, and each roster's name, shifts, headcounts and skills. Once a comparison has been read, it gets a plan exactly when no name is repeated, its teams and skills exist, each roster has `shifts` or `headcounts`, its shifts fit the day, each headcount is the only one for its team in its roster and has a number for each interval, no roster has too many agents, each skill target is for a different skill that has calls, and there are at most 10,000 periods. Reading it from JSON, and handing the plan to a worker, are only tested.
-- **The same callers.** Each day gives the same callers, in order of arrival, to every roster that is still too close, and leaves the others as they were. However the work is split into turns, a roster's numbers are those that it would get alone. Over the same days, its own counts are the same with and without skill targets and periods. That the callers follow the seed, and each skill's rate, handle time and patience, is only tested.
-- **Counting.** Every caller gets one outcome and is counted under it, using your closing time and `within_seconds`. So answered, hung up and still waiting add up to the calls offered. The share is on-time calls out of all calls, to four places.
-- **Skills and periods.** Each period counts exactly its skill's callers who arrived in it, by that skill's seconds, and has their share to four places. The periods cover the day, in order. They sum to the skill's five counts, and the skills sum to the roster's offered, answered, hung up and still waiting, and to its on-time calls when all use the same seconds.
-- **Agents.** A call is only answered by a team that you gave its skill, and within the caller's patience. The answered calls can be shared among each team's agents so that all of these hold at once: nobody takes two calls at a time or picks one up while off duty, and a caller only waits or hangs up while every skilled agent on duty is busy with an earlier caller. That covers shifts, and a headcount's numbered agents, even those who go off duty and come back. Which of several free agents gets a call is only tested, against a tick-by-tick model. That a headcount that never changes gives the results of one all-day shift is only tested too. Whole days are tested against queueing theory.
-- **Verdicts.** A target is `above` or `below` exactly when the range shown with it clears it, and never when its counted share says otherwise. A roster is `above` exactly when all of its targets are, and `below` exactly when any is. No roster misses a day unless it has its verdict, and no day is run after the last verdict or past `max_days`. That the range is wide enough is only tested. The 99% is an approximation, and is for each roster separately. In the tests, which include quiet lines, all-or-nothing days and up to 65 targets, the range for any of a roster's targets misses its true share in at most 1 run of 100.
-- **Reports.** Each is made with the comparison's days, and with each roster's own days, counts, range and verdict. It has skills and periods exactly when you asked for them. Progress is sent without its periods, and a last result is sent whole. It's made `settled` exactly when every roster has a verdict. Writing it as JSON is only tested.
-- **Ending once.** In a connection's table of comparisons, no two share an id. Progress, a cancel or a failure changes only the one that it names, and a shutdown ends all that are running. One that is stopped keeps its results, and nothing changes a last result. A comparison leaves the table only when its last result is taken for sending, which happens once. Each result that is taken is passed to the connection once, unless sending fails. Unless a connection breaks, or its task is killed, the server only closes it after finding the table empty. That the server's tasks take the other steps, so that the last result does arrive and the work stops, is only tested: with concurrent clients, reused ids, slow readers, bad lines, cancels and shutdowns.
+- **Your request.** What's simulated has the forecast, teams, rosters, targets and settings that you sent. Once it has been read, it passes its checks exactly when all of these hold:
+  - No name is repeated, and every team and skill that it names exists.
+  - Each roster has `shifts` or `headcounts`, and at most 20,000 agents.
+  - Each shift fits the day. Each headcount has a number for each interval, and is its team's only one in that roster.
+  - Each skill target is for a different skill, which has calls.
+  - The result would have at most 10,000 periods.
+- **The same callers.** Each day, every roster that is still too close meets the same callers, and the others stay as they were. A roster's numbers are those that it would get alone. Over the same days, its own counts are the same with and without skill targets and periods. It's only tested that the callers follow your forecast, and change with the day and the seed.
+- **Counting.** Every caller is counted once, as answered, hung up or still waiting at closing time. A call is on time if it's answered within your `within_seconds`. The share is on-time calls out of all calls, to four places.
+- **Skills and periods.** The periods cover the day, in order. Each has the counts and the share for exactly its skill's callers who arrived in it, using that skill's seconds. A skill's periods add up to its counts, and a roster's skills add up to the roster's. For on-time calls, the skills need only add up when all use the same seconds.
+- **Agents.** A call is only answered by a team that has its skill, and within the caller's patience. Each team's calls can be shared among its agents so that nobody takes two at a time or picks one up off duty, and a caller only waits or hangs up while every skilled agent on duty is busy with an earlier caller. That covers both shifts and headcounts. Which of several free agents gets a call is only tested, and so is the rule that a steady headcount gives the results of one all-day shift.
+- **Verdicts.** A target is `above` or `below` exactly when its range clears it, and never when the counted share says otherwise. A roster is `above` exactly when all of its targets are, and `below` exactly when any is. It runs every day until it has its verdict, and never past `max_days`. The range's width is only tested, both that it's wide enough and that it narrows enough to give a verdict.
+- **Results.** Each has the comparison's days, and each roster's own days, counts, range and verdict. It has `skills` and `periods` as described above, and is `settled` exactly when every roster has a verdict.
+- **Ending once.** No two of a connection's comparisons share an id. Progress, a cancel or a failure changes only the comparison that it's for, and a shutdown ends all that are running. One that is stopped keeps its results so far. Its last result never changes, and is kept until it's taken for sending, which happens once. It's only tested that the work stops, and that the result reaches you before the connection closes. [REVIEWS.md](REVIEWS.md) has a case in which a slow reader loses it.
 
-The proofs don't rule out a panic or running out of memory. In a comparison's work, either ends that comparison as `failed`, which is tested for memory. That an overloaded server says `busy` or `full`, and keeps the work that it has accepted, is only tested.
+The 99% is an approximation, and is for each roster separately, so a wrong verdict is likelier among many close rosters. In the tests, a roster's ranges miss a true share in at most 1 run of 100. Those include quiet lines, all-or-nothing days and up to 65 targets, but most run for 500 days or fewer. Whole days are also tested against queueing theory.
 
-Checked at run time: the limits on a request, as it's read, and that a worker's report has its own comparison's id.
+The proofs don't rule out a panic or running out of memory. While simulating, either ends that comparison as `failed`, which is tested for memory. It's only tested that an overloaded server says `busy` or `full`, and keeps the work that it has accepted.
+
+Checked at run time: the other limits on a request, as it's read, and that each result has its own comparison's id.
