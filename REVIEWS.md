@@ -33,3 +33,31 @@ These follow the documented rules, but could mislead a quote. Unless it says oth
 - **Input.** About 90 odd requests: the ticket's refusals, the edges of limits, repeated fields, odd text and numbers, lines of 1 MiB, and a reply sent back as a request.
 - **Connections.** Eight clients at once that cancel and reuse ids, a stranger's cancel, a 65th comparison, a client that vanishes, and SIGTERM and SIGINT while busy. A shutdown delivered all of 1,024 large results.
 - **Size.** The largest forecasts and headcounts took at most 2 s a day and 28 MB, and the longest result that I made was 3.1 MB. 400 cancels on a 128 MB server didn't harm another client's comparison.
+
+## 2027-01-08, a second look (0fa5826)
+
+One more bug in delivering results. I found no wrong count or verdict.
+
+### Bug: a client that reads steadily but slowly is dropped, and loses its results
+
+Unlike the bug above, this client sends nothing after its comparisons.
+
+- **Input.** On one connection, send examples/morning.json 64 times, with ids `0` to `63` and `"period_minutes":30`. Then read one line each second. I used `Client` from test/support/harness.py.
+- **Right answer.** All 64 last results. NOTES.md says that a client that reads slowly "may miss some progress, but not a comparison's last result", and drops one that "reads nothing for 60 seconds". This one never pauses for more than a second.
+- **What it did.** In 5 runs of 6, the client got 7 last results, and after 71 seconds the connection was reset, with no error line. The server logged that the peer "didn't read anything for 60000 ms". At two lines a second, or with no pause, the client got all 64.
+- **One comparison is enough.** One skill has 48 intervals of 15 minutes with 2,000 calls each, 300 seconds of handle time and 120 of patience. There are 32 rosters with steady headcounts of 700 to 731, and the target is 99% in 20 seconds. Read one line every 5 seconds, as a progress display might. In both runs, the client got 21 lines of progress and then a reset, and no last result. With no pause it got the last result in two minutes.
+
+### For the owner to decide
+
+1. **A slow reader sees old progress, and waits for its cancel.** With four of that last comparison, read at one line a second, a cancel sent after 20 seconds was answered 63 seconds later. The client was reading about day 5 when it canceled, and the result had 158 days.
+2. **A quick comparison waits behind its connection's long ones.** Beside 63 comparisons of 240,000 calls a day, the morning took 6 s on the same connection, and 0.02 s on another. With eight such connections, it took 48 s on one of them, and 2.5 s on another.
+3. **A rare skill's target can take nearly all of the default days.** With 0.02 calls a day and a target of 80%, a roster that answered all of them on time took 1,933 days to be `above`. NOTES.md warns of this only for very high targets.
+
+### What I tried
+
+- **The callers themselves.** Five forecasts against a separate simulation with its own random numbers, including fractions of a call, empty intervals, calls of under a second and waits of hours. The on-time and hang-up shares agreed to within 0.3 of a point. Over 1,500 seeds, the daily totals had a Poisson mean and variance, and neighboring seeds were uncorrelated.
+- **Order.** Reversing the morning's rosters changed no share, range or days. Reversing its teams or its skills changed no verdict.
+- **Input.** 34 odd lines, including 400,000 nested lists, 100,000 fields, numbers of a million digits, huge exponents, seeds at the edges of 64 bits, bad UTF-8 and a byte-order mark. Each was answered or refused at once. A request sent a byte at a time, beside a running comparison, got its usual result.
+- **Long use.** 120,000 comparisons on one connection kept the server under 4 MB. After 4,000 dropped connections, and after each of six rounds of filling it and canceling, a 128 MB server took new work again.
+- **Memory.** Ten overloads, by up to 60 clients, with the memory that README.md advises. Every request was refused as `busy` or got its last result at shutdown. None failed, and no connection was reset.
+- **Pause and restart.** A comparison got the same result when the server was suspended for 70 seconds partway through. After a SIGKILL while busy, the server restarted on its port, and gave the morning's result on one core.
