@@ -1,9 +1,5 @@
 # Notes
 
-## Open questions
-
-- Should a headcount's agent be free on coming back on duty, if they're still on a call from before they went off? The ticket has agents free from the interval's first moment, but that would give this one two calls at once, against rule 3. So they finish the call first.
-
 ## Rules that must always hold
 
 1. The rosters in my comparison face exactly the same callers, day for day.
@@ -15,6 +11,7 @@
 7. The parts add up, in every result. A skill's periods sum to its five counts. A roster's skills sum to its offered, answered, hung up and still waiting, and to its on-time calls too when all use the same seconds.
 8. Neither `skill_targets` nor `period_minutes` changes who calls or how they're served. Over the same days, a roster's own counts are the same with and without them.
 9. A headcount that never changes gives exactly the results of one all-day shift of that size.
+10. An agent who comes back on duty during a call finishes it first.
 
 ## Other rules
 
