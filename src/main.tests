@@ -2,6 +2,7 @@
 // race can be repeated.
 import format
 import json
+import net
 import tasks
 import server/scenarios { checkpoint, send_sigterm, wait, write_bytes, write_bytes_until }
 import ./evidence { Estimate, Verdict }
@@ -664,11 +665,15 @@ test "a cancel that races with a comparison's end leaves the id's next one alone
 
 const backlog_ids = List.filled_by(40, n => "{n}")
 
+// Each gets about 10 KB of replies, and the network holds 64 KB.
+fn wordy_requests(ids: [Text]) -> Text {
+  comparison = Comparison { ..help_desk(List.filled_by(32, n => n)), max_days: 1 }
+  ids.map(id => "{compare(id, comparison)}\n").join("")
+}
+
 // Starts comparisons whose replies are more than the network holds, and reads none of them.
 fn build_backlog() {
-  comparison = Comparison { ..help_desk(List.filled_by(32, n => n)), max_days: 1 }
-  requests = backlog_ids.map(id => "{compare(id, comparison)}\n").join("")
-  expect write_bytes_until("a", requests, 0s, _ => true).bytes().is_empty()
+  expect write_bytes_until("a", wordy_requests(backlog_ids), 0s, _ => true).bytes().is_empty()
 }
 
 fn read_backlog() -> List<Text> {
@@ -680,6 +685,29 @@ test "a client that is slow to read still gets each last result" with scenarios 
     build_backlog()
     wait(55s)
     lines = read_backlog()
+    for id in backlog_ids { expect outcome(id, lines).status is :out_of_days }
+  })
+}
+
+// Reads 1,000 bytes a second, `step` bytes at a time, until the server closes the connection.
+fn read_slowly(socket: net.Conn, step: Size) -> List<Text> {
+  var received = List<u8>()
+  loop {
+    wait(Duration.from_ms(step))
+    wanted = received.size + step
+    while received.size < wanted {
+      read = Net.read(socket, edit received, wanted - received.size)
+      if read is :closed { return received.utf8_lossy().lines().map(line => "{line}") }
+      expect read is :ok(_)
+    }
+  }
+}
+
+test "a client that reads 1,000 bytes each second gets each last result" with scenarios {
+  with_server(() => {
+    socket = net.connect("127.0.0.1", scenarios.port)
+    socket.add(wordy_requests(backlog_ids))
+    lines = read_slowly(socket, 1000)
     for id in backlog_ids { expect outcome(id, lines).status is :out_of_days }
   })
 }

@@ -2,6 +2,7 @@
 import contextlib
 import json
 import os
+import pathlib
 import socket
 import subprocess
 import time
@@ -102,6 +103,27 @@ def help_desk(calls, agent_counts):
         "rosters": [{"name": str(n), "shifts": [{**shift, "agents": n}]} for n in agent_counts],
         "target": {"share": 0.8, "within_seconds": 20},
     }
+
+
+def quarter_hours(calls, agent_counts, share):
+    """A day of 15-minute intervals, with a steady headcount for each number of agents."""
+    demand = {"skill": "tech", "calls": calls, "handle_seconds": 300, "patience_seconds": 120}
+    return {
+        "forecast": {"interval_minutes": 15, "demand": [demand]},
+        "teams": [{"name": "desk", "skills": ["tech"]}],
+        "rosters": [
+            {"name": str(n), "headcounts": [{"team": "desk", "agents": [n] * len(calls)}]}
+            for n in agent_counts
+        ],
+        "target": {"share": share, "within_seconds": 20},
+    }
+
+
+def morning():
+    """README.md's first example, in half-hour periods."""
+    request = json.loads((pathlib.Path(__file__).parents[2] / "examples/morning.json").read_text())
+    del request["type"], request["id"]
+    return {**request, "period_minutes": 30}
 
 
 def largest():
