@@ -703,12 +703,35 @@ fn read_slowly(socket: net.Conn, step: Size) -> List<Text> {
   }
 }
 
+// The server doesn't read while its replies are backed up, so this may wait for a long time.
+fn send_all(socket: net.Conn, text: Str) {
+  expect Net.write_counted(socket, text, forever) == :sent(text.size)
+}
+
 test "a client that reads 1,000 bytes each second gets each last result" with scenarios {
   with_server(() => {
     socket = net.connect("127.0.0.1", scenarios.port)
     socket.add(wordy_requests(backlog_ids))
     lines = read_slowly(socket, 1000)
     for id in backlog_ids { expect outcome(id, lines).status is :out_of_days }
+  })
+}
+
+// A client's system hides its reading until it has made room for a step, which on Linux is up to
+// about 400 KB.
+type ReadingStep = Int where 1000 <= it <= 700_000
+type BacklogSize = Int where 1 <= it <= 64
+
+test "a client that reads 1,000 bytes a second gets each last result, in steps of any size" (
+  step: ReadingStep,
+  size: BacklogSize,
+) with scenarios {
+  ids = List.filled_by(size, n => "{n}")
+  with_server(() => {
+    socket = net.connect("127.0.0.1", scenarios.port)
+    (lines, _) =
+      tasks.all(() => read_slowly(socket, step), () => send_all(socket, wordy_requests(ids)))
+    for id in ids { expect outcome(id, lines).status is :out_of_days }
   })
 }
 
