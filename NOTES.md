@@ -1,5 +1,9 @@
 # Notes
 
+## Open questions
+
+- Which limit wins for a client whose receive buffer is over about 5 MB? At 1,000 bytes a second, its system may show no reading for over 15 minutes, so the server can't tell it from one that has stopped. It's dropped, and README.md says how to avoid that.
+
 ## Rules that must always hold
 
 1. The rosters in my comparison face exactly the same callers, day for day.
@@ -34,7 +38,6 @@
 - A skill that nobody on a roster has is allowed, and its calls go unanswered. A team's skill that isn't in the forecast is refused, as a likely misspelling.
 - An unknown or repeated field, a repeated name, a forecast with no calls and a shift that runs past closing time are refused.
 - A roster that stops early has met only the first of the days that the others meet, so its share is rougher than theirs.
-- A client that reads slowly may miss some progress, but not a comparison's last result. One that reads nothing for 60 seconds while replies are backed up is dropped.
 - A client that closes only its sending side still gets its results, but a last line with no newline is ignored. When a connection is dropped, its comparisons stop.
 - A line that isn't a JSON object, or whose id is missing, repeated, empty or over 128 bytes, is a `bad_line`. That closes the connection, and so does a pause of 60 seconds partway through a line. Its running comparisons end as `disconnected`.
 - A shutdown goes on answering requests that have arrived for half a second. Any that are left get only the connection's `shutdown` error. A client has about three seconds to read its last results.

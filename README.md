@@ -121,6 +121,12 @@ Any `status` but `running` marks a comparison's last result:
 
 An error has the `type` `error`, a `code` and a `message`. One with an `id` refuses just that request, and never ends a running comparison. Its code is `invalid`, `id_in_use`, `not_running` or `busy`. One without an `id` closes the connection, and its code is `bad_line`, `idle`, `full` or `shutdown`.
 
+### Reading slowly
+
+A client that reads at least 1,000 bytes a second is never dropped for its reading. It may miss some progress, but not a last result. Replies arrive in the order that they were sent, so a slow reader gets older progress first, even ahead of a cancel's answer.
+
+A client that reads nothing while its replies are backed up is dropped within 15 minutes, with a reset, and its comparisons stop. The server waits 13 minutes for a sign of reading, and a very large receive buffer can hide a slow client's reading for longer. Linux may grow one past 5 MB while you read large results quickly. If you then slow down, read at least 200 bytes a second for each MB, or else fix the buffer's size with `SO_RCVBUF`.
+
 [NOTES.md](NOTES.md) says how calls are modeled.
 
 ## Speed

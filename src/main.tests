@@ -735,10 +735,10 @@ test "a client that reads 1,000 bytes a second gets each last result, in steps o
   })
 }
 
-test "a client that reads nothing for a minute is dropped" with scenarios {
+test "a client that reads nothing is dropped within 15 minutes" with scenarios {
   with_server(() => {
     build_backlog()
-    wait(65s)
+    wait(15m)
     expect read_backlog().count(line => line.contains("out_of_days")) < backlog_ids.size
   })
 }

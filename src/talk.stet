@@ -14,11 +14,16 @@ import ./workers { OpenCalls }
 
 const max_silence = 60s
 
+// How long a client may seem to read nothing. Its system reports its reading in steps of up to
+// about 400 KB, so at 1,000 bytes a second it may show no progress for seven minutes.
+const max_stall = 13m
+
 // How long a shutdown goes on answering the requests that have arrived.
 const last_requests_time = 500ms
 
 pub const options: listener.Options = listener.Options {
   read_timeout: max_silence,
+  write_timeout: max_stall,
   shutdown_timeout: 4s,
   files_per_connection: 0,
   memory_per_connection: max_line_size,

@@ -52,3 +52,12 @@ for talk in [send_pings, send_comparisons, stall_in_a_line, trickle_a_line]:
         assert time.monotonic() - start < 3.5, talk
         client.close()
         process.wait(timeout=10)
+
+# A client that has stopped reading doesn't hold up a shutdown.
+with server() as process:
+    client = Client()
+    for n in range(64):
+        client.send("compare", str(n), **ENDLESS)
+    time.sleep(3)
+    process.terminate()
+    process.wait(timeout=4.5)
