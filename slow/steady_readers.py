@@ -5,6 +5,7 @@ It takes about four minutes. Run it with the server's path in PROGRAM and a free
 """
 import pathlib
 import sys
+import threading
 import time
 from concurrent.futures import ThreadPoolExecutor
 
@@ -23,6 +24,18 @@ def read_a_line_each_second():
     assert sorted(endings) == [(n, "settled") for n in range(64)]
 
 
+def save_each_result_and_ping():
+    client, endings = Client(receive_buffer=65_536), []
+    for n in range(40):
+        client.send("compare", str(n), **morning())
+    threading.Timer(70, client.send, ["ping", "p"]).start()
+    while (reply := client.next_ending())["type"] == "result":
+        endings.append((int(reply["id"]), reply["status"]))
+        time.sleep(3)
+    assert sorted(endings) == [(n, "settled") for n in range(40)]
+    assert reply["type"] == "pong" or reply["code"] == "idle", reply
+
+
 def watch_progress(slow_lines):
     client = Client()
     client.send("compare", "desk", **quarter_hours([2000] * 48, range(700, 732), share=0.99))
@@ -34,7 +47,8 @@ def watch_progress(slow_lines):
 
 
 with ThreadPoolExecutor() as pool, server():
-    mornings = pool.submit(read_a_line_each_second)
+    mornings = [pool.submit(read_a_line_each_second), pool.submit(save_each_result_and_ping)]
     slow, prompt = pool.map(watch_progress, [36, 0])
     assert slow == prompt
-    mornings.result()
+    for reader in mornings:
+        reader.result()

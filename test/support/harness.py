@@ -61,8 +61,12 @@ def count_periods(result):
 
 
 class Client:
-    def __init__(self):
-        self.socket = socket.create_connection(("127.0.0.1", PORT), timeout=100)
+    def __init__(self, receive_buffer=None):
+        self.socket = socket.socket()
+        if receive_buffer:
+            self.socket.setsockopt(socket.SOL_SOCKET, socket.SO_RCVBUF, receive_buffer)
+        self.socket.settimeout(100)
+        self.socket.connect(("127.0.0.1", PORT))
         self.lines = self.socket.makefile("rb")
 
     def send(self, type, id, **fields):

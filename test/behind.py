@@ -1,0 +1,24 @@
+#!/usr/bin/env python3
+"""Ends the connection of a client that is behind with its reading, and still sending."""
+import time
+
+from support.harness import ENDLESS, Client, server
+
+# With no pause, the replies fit in the systems' buffers, however fast the machine is.
+for count, pause in [(8, 0.5), (20, 0)]:
+    with server():
+        client = Client()
+        for n in range(count):
+            client.send("compare", str(n), **ENDLESS)
+        time.sleep(pause)
+        client.socket.sendall(b"\n")
+        time.sleep(4)
+        client.send("ping", "p")
+        time.sleep(0.2)
+
+        endings = [client.next_ending() for _ in range(count)]
+        assert sorted(int(last["id"]) for last in endings) == list(range(count))
+        assert all(last["status"] == "disconnected" for last in endings)
+        assert client.receive()["code"] == "bad_line"
+        client.socket.settimeout(1)
+        assert client.lines.read() == b""
