@@ -9,7 +9,7 @@ import ./evidence { Estimate, Verdict }
 import ./forecast { Demand, ExpectedCalls, Forecast, Name }
 import ./headcount { AgentCount }
 import ./plan { Comparison, Goal, Headcount, PeriodMinutes, Plan, Roster, Shift, SkillTarget }
-import ./protocol { Reply, Report, Request, Submission }
+import ./protocol { Code, Reply, Report, Request, Submission, max_line_size }
 import ./samples { first_shift, help_desk }
 import ./score { Period, SkillStanding }
 import ./tally { Tally }
@@ -732,6 +732,62 @@ test "a client that reads 1,000 bytes a second gets each last result, in steps o
     (lines, _) =
       tasks.all(() => read_slowly(socket, step), () => send_all(socket, wordy_requests(ids)))
     for id in ids { expect outcome(id, lines).status is :out_of_days }
+  })
+}
+
+// Each way in which a client can bring its connection to an end, and the error that it's then sent.
+table Exit    | code: Code? {
+  silence     | some(:idle)
+  half_a_line | some(:idle)
+  blank_line  | some(:bad_line)
+  long_line   | some(:bad_line)
+  half_close  | none
+}
+
+fn leave(socket: net.Conn, exit: Exit) {
+  match exit {
+    :silence => {}
+    :half_a_line => send_all(socket, " ")
+    :blank_line => send_all(socket, "\n")
+    :long_line => send_all(socket, "x".repeat(max_line_size + 1) + "\n")
+    :half_close => Net.shutdown(socket)
+  }
+}
+
+fn closing_error(lines: [Text]) -> Code? {
+  if json.decode<Reply>(try lines.last()) is :error(problem) { problem.code } else { none }
+}
+
+type PauseSeconds = Int where 0 <= it <= 200
+type Pauses = List<PauseSeconds> where it.size <= 3
+
+test "a slow reader gets each last result and then the error, whatever it sends" (
+  step: ReadingStep,
+  size: BacklogSize,
+  exit: Exit,
+  pauses: Pauses,
+) with scenarios {
+  ids = List.filled_by(size, n => "{n}")
+  with_server(() => {
+    socket = net.connect("127.0.0.1", scenarios.port)
+    (lines, _) = tasks.all(
+      () => read_slowly(socket, step),
+      () => {
+        send_all(socket, wordy_requests(ids))
+        leave(socket, exit)
+        if exit is :half_close { return }
+        for pause in pauses {
+          wait(Duration.from_seconds(pause))
+          send_all(socket, "{ping}\n")
+        }
+      },
+    )
+
+    for id in ids {
+      expect outcome(id, lines).status is :out_of_days | :disconnected
+    }
+
+    expect closing_error(lines) == exit.code
   })
 }
 
