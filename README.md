@@ -127,6 +127,8 @@ A client that reads at least 1,000 bytes a second is never dropped for its readi
 
 A client that reads nothing while its replies are backed up is dropped within 15 minutes, with a reset, and its comparisons stop. The server waits 13 minutes for a sign of reading, and a very large receive buffer can hide a slow client's reading for longer. Linux may grow one past 5 MB while you read large results quickly. If you then slow down, read at least 200 bytes a second for each MB, or else fix the buffer's size with `SO_RCVBUF`.
 
+When the server ends a connection as `idle` or for a `bad_line`, a client that goes on reading gets every last result and then the error, whatever it has sent since. Those later requests get no answer. The connection's end comes right after the error. The server waits for as long as the replies keep arriving, with the same 13 minutes for a sign of reading. Once the client's system has them all, it allows another 13 minutes to read them, unless a new client needs the place. After that, sending anything causes a reset. A shutdown cuts all of these waits to about three seconds.
+
 [NOTES.md](NOTES.md) says how calls are modeled.
 
 ## Speed
@@ -153,7 +155,7 @@ The proofs cover checking a request, simulating it, and making its results. Read
 - **Agents.** A call is only answered by a team that has its skill, and within the caller's patience. Each team's calls can be shared among its agents so that nobody takes two at a time or picks one up off duty, and a caller only waits or hangs up while every skilled agent on duty is busy with an earlier caller. That covers both shifts and headcounts. Which of several free agents gets a call is only tested, and so is the rule that a steady headcount gives the results of one all-day shift.
 - **Verdicts.** A target is `above` or `below` exactly when its range clears it, and never when the counted share says otherwise. A roster is `above` exactly when all of its targets are, and `below` exactly when any is. It runs every day until it has its verdict, and never past `max_days`. The range's width is only tested, both that it's wide enough and that it narrows enough to give a verdict.
 - **Results.** Each has the comparison's days, and each roster's own days, counts, range and verdict. It has `skills` and `periods` as described above, and is `settled` exactly when every roster has a verdict.
-- **Ending once.** No two of a connection's comparisons share an id. Progress, a cancel or a failure changes only the comparison that it's for, and a shutdown ends all that are running. One that is stopped keeps its results so far. Its last result never changes, and is kept until it's taken for sending, which happens once. It's only tested that the work stops, and that the result reaches you before the connection closes. [REVIEWS.md](REVIEWS.md) has a case in which a slow reader loses it.
+- **Ending once.** No two of a connection's comparisons share an id. Progress, a cancel or a failure changes only the comparison that it's for, and a shutdown ends all that are running. One that is stopped keeps its results so far. Its last result never changes, and is kept until it's taken for sending, which happens once. It's only tested that the work stops, and that the result reaches you before the connection closes, even if you read slowly and go on sending.
 
 The 99% is an approximation, and is for each roster separately, so a wrong verdict is likelier among many close rosters. In the tests, a roster's ranges miss a true share in at most 1 run of 100. Those include quiet lines, all-or-nothing days and up to 65 targets, but most run for 500 days or fewer. Whole days are also tested against queueing theory.
 

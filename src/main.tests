@@ -799,6 +799,57 @@ test "a client that reads nothing is dropped within 15 minutes" with scenarios {
   })
 }
 
+// Returns a connection that the server has ended, and whose client has read nothing. The replies to
+// two comparisons fit in the client's system, and those to five only with the server's too.
+fn end_while_behind(ids: [Text], exit: Exit) -> net.Conn {
+  socket = net.connect("127.0.0.1", scenarios.port)
+  send_all(socket, wordy_requests(ids))
+  wait(1s)
+  leave(socket, exit)
+  wait(61s)
+  socket
+}
+
+test "a client that is behind may go on sending for ten minutes after the end" with scenarios {
+  ids = backlog_ids[..each(2, 5)]
+  exit = each(Exit.silence, Exit.blank_line)
+  with_server(() => {
+    socket = end_while_behind(ids, exit)
+    for pause in [10m, 1s] {
+      wait(pause)
+      send_all(socket, "{ping}\n".repeat(10_000))
+    }
+
+    lines = read_slowly(socket, 1000)
+    for id in ids { expect outcome(id, lines).status is :out_of_days }
+    expect closing_error(lines) == exit.code
+  })
+}
+
+test "a client that reads nothing after the end is dropped within 15 minutes too" with scenarios {
+  exit = each(Exit.all)
+  with_server(() => {
+    socket = end_while_behind(backlog_ids[..5], exit)
+    wait(10m)
+    expect Net.peek(socket) is :has_input
+    if exit is not :half_close { send_all(socket, "{ping}\n") }
+    wait(5m - 62s)
+    expect Net.peek(socket) is :broken
+  })
+}
+
+test "a shutdown doesn't wait long for a client that is behind" with scenarios {
+  ids = backlog_ids[..each(2, 5, 20)]
+  exit = each(Exit.silence, Exit.blank_line, Exit.half_close)
+  with_server(() => {
+    _socket = end_while_behind(ids, exit)
+    since = checkpoint()
+    send_sigterm()
+    expect since.exit_codes() == [0]
+    expect checkpoint().at - since.at <= 4000
+  })
+}
+
 test "a shutdown loses no result that is backed up" with scenarios {
   with_server(() => {
     build_backlog()

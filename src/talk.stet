@@ -6,6 +6,7 @@ import tasks
 import server/config
 import server/listener
 import ./calls { Calls, Ending }
+import ./closing { max_stall }
 import ./headroom { Headroom }
 import ./plan { Plan }
 import ./protocol { Problem, Reply, Report, Submission, max_line_size }
@@ -14,16 +15,13 @@ import ./workers { OpenCalls }
 
 const max_silence = 60s
 
-// How long a client may seem to read nothing. Its system reports its reading in steps of up to
-// about 400 KB, so at 1,000 bytes a second it may show no progress for seven minutes.
-const max_stall = 13m
-
 // How long a shutdown goes on answering the requests that have arrived.
 const last_requests_time = 500ms
 
 pub const options: listener.Options = listener.Options {
   read_timeout: max_silence,
   write_timeout: max_stall,
+  close_wait: max_stall,  // A client may still be sending while it reads what its system has.
   shutdown_timeout: 4s,
   files_per_connection: 0,
   memory_per_connection: max_line_size,
@@ -43,23 +41,36 @@ fn serve(edit connection: listener.Connection, changed: tasks.Notify) {
   // Unless the connection is broken, it never ends while a comparison is owed its last result.
   claim fails :aborted or last has_open_calls returned false
 
-  {
+  // Only then is the client told of the end, and no normal ending skips the wait for delivery.
+  claim before closing.deliver(_) { last has_open_calls returned false }
+  claim if succeeds { closing.deliver returned _ }
+
+  goodbye: Problem? = {
     serve_requests(edit connection, changed) catch listener.EndReason.closed {
       finish_calls(edit connection, changed)
     }
+
+    none
   } catch failure {
     match failure {
-      Problem(problem) => {
-        stop_calls(edit connection, changed, :disconnected)
-        connection.send(Reply.error(problem).line())
-      }
+      Problem(problem) => problem
       listener.EndReason(reason) => {
-        status: Ending = if reason is :draining { :shutdown } else { :disconnected }
-        if reason is not :aborted { stop_calls(edit connection, changed, status) }
-        fail reason
+        if reason is :draining { stop_calls(edit connection, changed, :shutdown) }
+        if reason is :draining | :aborted { fail reason }
+        goodbye_for(reason)
       }
     }
   }
+
+  socket = connection.socket
+  tasks.cancel_when(
+    () => {
+      stop_calls(edit connection, changed, :disconnected)
+      if goodbye is some(problem) { connection.send(Reply.error(problem).line()) }
+      closing.deliver(edit connection)
+    },
+    () => closing.discard_input(socket),
+  )
 }
 
 // Ends the running comparisons, and sends the results that they have so far.
@@ -164,15 +175,17 @@ fn has_open_calls() -> Bool { shared_state.read(OpenCalls, calls => not calls.is
 
 fn has_unsent_reports() -> Bool { shared_state.read(OpenCalls, calls => calls.has_unsent()) }
 
-// The listener calls this whenever a connection ends, unless handle_connection returned normally.
+// The listener calls this for a client that it has no room for, and when handle_connection fails.
 pub fn send_goodbye(socket: net.Conn, reason: listener.EndReason) {
-  problem = match reason {
+  if goodbye_for(reason) is some(problem) { _ = Net.write(socket, Reply.error(problem).line()) }
+}
+
+fn goodbye_for(reason: listener.EndReason) -> Problem? {
+  match reason {
     :full => Problem { code: :full, message: "the server has no room for this connection" }
     :idle => Problem { code: :idle, message: "the connection was silent for too long" }
     :draining => Problem { code: :shutdown, message: "the server is shutting down" }
     :too_long => Problem { code: :bad_line, message: "a line is over {max_line_size} bytes" }
-    :stopped(_) | :closed | :aborted => return
+    :stopped(_) | :closed | :aborted => none
   }
-
-  _ = Net.write(socket, Reply.error(problem).line())
 }

@@ -22,3 +22,31 @@ for count, pause in [(8, 0.5), (20, 0)]:
         assert client.receive()["code"] == "bad_line"
         client.socket.settimeout(1)
         assert client.lines.read() == b""
+
+# A client may finish a long write before it reads, when its first line has ended the connection.
+with server():
+    client = Client()
+    for n in range(20):
+        client.send("compare", str(n), **ENDLESS)
+    client.socket.sendall(b"\n" + b"x" * (50 << 20))
+    assert all(client.next_ending()["status"] == "disconnected" for _ in range(20))
+    assert client.receive()["code"] == "bad_line"
+
+# A shutdown keeps to its time limit while the server waits for such a client.
+with server() as process:
+    client = Client()
+    for n in range(20):
+        client.send("compare", str(n), **ENDLESS)
+    client.socket.sendall(b"\n")
+    time.sleep(1)
+    process.terminate()
+    process.wait(timeout=4.5)
+
+# Clients that have been sent everything keep nobody out, even if they never close.
+with server(STET_MEMORY="32M"):
+    clients = []
+    for _ in range(40):
+        clients.append(client := Client())
+        client.socket.sendall(b"\n")
+        assert client.receive()["code"] == "bad_line"
+        time.sleep(0.1)
