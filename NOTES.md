@@ -30,7 +30,7 @@
 - No target's verdict is kept from an earlier day. While a roster runs, one that was `above` goes back to `too_close` if its range does.
 - `skill_targets` and `period_minutes` may be left out, but can't be null.
 - Calls arrive at random (Poisson) at each interval's forecast rate. Handle times and patience are exponential, with the given means of up to a day.
-- Each day starts with nobody waiting, and a caller who hangs up doesn't call back.
+- A caller who hangs up doesn't call back.
 - A free agent takes the longest-waiting call that they have the skill for. A new call goes to the skilled agent who has been free the longest, and a tie goes to the team that is listed first. Within a team it goes to the agent who goes off duty first, then to a shift's agent, and then to the headcount's lowest number.
 - Time off duty doesn't count as time free. An agent who comes back has been free only since then.
 - An agent finishes the call that they're on when their shift ends. There are no breaks, other than gaps between shifts and dips in a headcount.

@@ -82,6 +82,8 @@ Each message is one line of JSON that ends in a newline. A request may have at m
 | `max_days` | When to give up on close rosters: 2,000 by default, and at most 100,000 |
 | `seed` | Picks the callers. It's 1 by default, so the same request gets the same answer |
 
+Each day starts with every agent free and nobody waiting, since the server can't know what came before the forecast. So a forecast of the peak alone gives too few agents. Take 60 calls in each 15 minutes, with 300 seconds of handle time, 120 of patience and a target of 80% in 20 seconds. Sent one such interval, the server passes 19 agents at 86%. On the same calls all day they get 65%, and it takes 22. Send the whole day, and read the peak by `period_minutes`.
+
 ### A roster
 
 | Field | Meaning |

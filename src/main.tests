@@ -486,10 +486,10 @@ fn counted_desk(
   }
 }
 
-fn quarter_hours(agents: AgentCount) -> Comparison {
-  calls = List.filled<ExpectedCalls>(32, 60.0)
+fn quarter_hours(agents: AgentCount, intervals: Size = 32) -> Comparison {
+  calls = List.filled<ExpectedCalls>(intervals, 60.0)
   demand = Demand { skill: "tech", calls, handle_seconds: 300.0, patience_seconds: 120.0 }
-  counted_desk(15, demand, List.filled<AgentCount>(32, agents))
+  counted_desk(15, demand, List.filled<AgentCount>(intervals, agents))
 }
 
 test "18 agents pass as back-to-back shifts, where a headcount needs 22" with scenarios {
@@ -510,6 +510,18 @@ test "18 agents pass as back-to-back shifts, where a headcount needs 22" with sc
 
     relay = run(Comparison { ..quarter_hours(18), rosters: [Roster { name: "relay", shifts }] })
     expect relay.rosters[0].verdict is :above and relay.days == 650
+  })
+}
+
+test "19 agents pass for the peak alone, where the whole day needs 22" with scenarios {
+  with_server(() => {
+    peak = run(quarter_hours(19, intervals: 1)).rosters[0]
+    expect peak.verdict is :above and peak.days == 164 and peak.on_time?.share == 0.8604
+
+    day = [19, 21, 22].map(agents => run(quarter_hours(agents)).rosters[0])
+    expect day.map(roster => (roster.verdict, roster.days))
+      == [(:below, 24), (:below, 80), (:above, 278)]
+    expect day[0].on_time?.share == 0.6539
   })
 }
 
