@@ -525,6 +525,33 @@ test "19 agents pass for the peak alone, where the whole day needs 22" with scen
   })
 }
 
+fn with_patience(seconds: Str, agents: AgentCount) -> Text {
+  compare("q", quarter_hours(agents))
+    .replace(`"patience_seconds":120`, `"patience_seconds":` + seconds)
+}
+
+test "a patience of 0 is refused, with what to write instead" with scenarios {
+  request = with_patience(each("0", "0.0", "-0.0", "0e5"), 19)
+  with_server(
+    () => expect_invalid(
+      request,
+      "use 86400 for callers who never hang up, or 0.001 for those who never wait",
+    )
+  )
+}
+
+test "19 agents pass for callers who never wait, where patient ones need 25" with scenarios {
+  with_server(() => {
+    rosters = [("0.001", 19), ("86400", 24), ("86400", 25)].map(((seconds, agents)) => {
+      outcome("q", send("a", [with_patience(seconds, agents)])).rosters[0]
+    })
+
+    expect rosters.map(roster => (roster.verdict, roster.days))
+      == [(:above, 387), (:below, 545), (:above, 112)]
+    expect rosters[0].on_time?.share == 0.8153
+  })
+}
+
 test "agents who come back on duty pick up the calls that have waited for them" with scenarios {
   demand = Demand {
     skill: "tech",
