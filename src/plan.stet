@@ -58,6 +58,8 @@ pub type Plan {
   pub readonly period_minutes: PeriodMinutes?,
 }
   claim @skills.is_empty() or @skills.size == @forecast.demand.size
+  // A patience of 0 could mean hanging up at once or never, so it's never simulated.
+  claim every line in @forecast.demand { line.patience_seconds > 0.0 }
 
 pub data Mistake { message: Text }
 
