@@ -84,6 +84,8 @@ Each message is one line of JSON that ends in a newline. A request may have at m
 
 Each day starts with every agent free and nobody waiting, since the server can't know what came before the forecast. So a forecast of the peak alone gives too few agents. Take 60 calls in each 15 minutes, with 300 seconds of handle time, 120 of patience and a target of 80% in 20 seconds. Sent one such interval, the server passes 19 agents at 86%. On the same calls all day they get 65%, and it takes 22. Send the whole day, and read the peak by `period_minutes`.
 
+A `patience_seconds` of 0 is refused as `invalid`. Use 86400 for callers who never hang up, or 0.001 for those who never wait.
+
 ### A roster
 
 | Field | Meaning |

@@ -15,11 +15,15 @@ type IntervalMinutes = Int where 1 <= it <= 1440
 pub type ExpectedCalls = F64 where 0.0 <= it <= max_daily_calls
 type MeanSeconds = F64 where 0.0 <= it <= 86_400.0
 
+type PatienceSeconds = MeanSeconds
+  where it != 0.0,
+    "can't be 0: use 86400 for callers who never hang up, or 0.001 for those who never wait"
+
 pub data Demand {
   skill: Name,
   calls: List<ExpectedCalls>,  // one number for each interval of the day
   handle_seconds: MeanSeconds,
-  patience_seconds: MeanSeconds,
+  patience_seconds: PatienceSeconds,
 }
 
 pub data Forecast { interval_minutes: IntervalMinutes, demand: List<Demand> }

@@ -53,7 +53,7 @@ fn busy_hour() -> Forecast {
     demand: [
       Demand { skill: "tech", calls: [40_000.0], handle_seconds: 240.0, patience_seconds: 60.0 },
       Demand { skill: "sales", calls: [50_000.0], handle_seconds: 30.0, patience_seconds: 500.0 },
-      Demand { skill: "billing", calls: [60_000.0], handle_seconds: 2.5, patience_seconds: 0.0 },
+      Demand { skill: "billing", calls: [60_000.0], handle_seconds: 0.0, patience_seconds: 2.5 },
     ],
   }
 }

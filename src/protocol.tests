@@ -27,7 +27,10 @@ test "a number is accepted up to its limit, and no further" {
     ("interval_minutes", "30", "720", "721"),
     ("interval_minutes", "30", "1", "0"),
     ("handle_seconds", "240", "86400", "86400.5"),
-    ("patience_seconds", "120", "0", "-0.5"),
+    ("handle_seconds", "240", "0", "-0.5"),
+    ("patience_seconds", "120", "5e-324", "0"),
+    ("patience_seconds", "120", "0.001", "-0.5"),
+    ("patience_seconds", "120", "86400", "86400.5"),
   )
   expect_limit("\"{name}\":{sample}", "\"{name}\":{allowed}", "\"{name}\":{refused}")
 }

@@ -145,7 +145,7 @@ test "64 quiet skills that are exactly on target get a verdict for at most 1 see
       skill,
       calls: [1.0],
       handle_seconds: 1.0,
-      patience_seconds: 0.0,
+      patience_seconds: 0.001,
     }),
   }
 
