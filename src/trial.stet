@@ -1,6 +1,6 @@
 // Runs a comparison day by day, and spends each day only on the rosters that are still too close.
 import json { Json }
-import ./evidence { Estimate, Target, Verdict }
+import ./evidence { Estimate, Evidence, Target, Verdict }
 import ./forecast { Caller, Forecast, Milliseconds, is_in_order, minutes }
 import ./headcount { count_stints }
 import ./plan { Plan, Staffing }
@@ -87,6 +87,10 @@ pub fn Trial.is_over(self) -> Bool {
 // there's a pause, and never changes a result.
 pub fn Trial.advanced(take self, effort: Int) -> Trial {
   claim identical(result.plan, old @plan)
+
+  // A roster that stopped before the last turn ended is neither judged again nor played.
+  claim before Evidence.estimate(evidence) { evidence.days >= old @days }
+  claim before play(_, _, score, _) { score.overall.days >= old @days }
 
   // Each turn gets somewhere, so a trial takes at most `max_days` of them.
   claim if effort > 0 and not (old self).is_over() {
