@@ -137,7 +137,7 @@ When the server ends a connection as `idle` or for a `bad_line`, a client that g
 
 ## Speed
 
-On a four-core machine, ten close rosters for 9,600 calls a day took about a second. The largest comparison that's allowed took 1.6 s for each simulated day, and 25 MB. Counting by skill and period added under a tenth to either time. On lines that busy, a headcount took up to about a tenth longer than one shift of its size. Each comparison uses one core, and when there are more comparisons than cores they take turns.
+On a four-core machine, ten close rosters for 9,600 calls a day took about a second. The largest comparison that's allowed took 1.6 s for each simulated day, and 25 MB. Counting by skill and period added under a tenth to either time. On lines that busy, a headcount took up to about a tenth longer than one shift of its size. A roster that has its verdict costs only the time to report it. Each comparison uses one core, and when there are more comparisons than cores they take turns.
 
 Give the server at least 128 MB, and 3 MB more for each client that sends or gets lines of about 1 MiB. It uses `STET_MEMORY` or its container's limit, keeps a quarter of that for simulating, and refuses a comparison as `busy` when the rest is short. With less, it may run out while reading a request, which resets that connection.
 

@@ -73,7 +73,13 @@ pub fn Trial.new(take plan: Plan) -> Trial {
 pub fn Trial.is_settled(self) -> Bool {
   claim result == every each in @scores { each.verdict(@plan) is not :too_close }
 
-  @scores.all(each => each.verdict(@plan) is not :too_close)
+  @scores.all(each => has_verdict(each, @plan, @days))
+}
+
+// A roster only misses a day once it has its verdict, and that's far cheaper to check than all of
+// its targets.
+fn has_verdict(score: Score, plan: Plan, days: Size) -> Bool {
+  score.overall.days < days or score.verdict(plan) is not :too_close
 }
 
 pub fn Trial.is_over(self) -> Bool {
@@ -154,7 +160,7 @@ fn Trial.run_day(edit self) -> Int {
       if (old @scores)[k].verdict(@plan) is :too_close { @scores[k].overall.days == @days + 1 }
     }
 
-    if @scores[i].verdict(@plan) is not :too_close { continue }
+    if has_verdict(@scores[i], @plan, @days) { continue }
     @scores[i] = play(@plan, roster, @scores[i], callers)
     effort += callers.size + setup_effort(roster) + scoring_effort(@plan)
   }
