@@ -16,6 +16,7 @@
 8. Neither `skill_targets` nor `period_minutes` changes who calls or how they're served. Over the same days, a roster's own counts are the same with and without them.
 9. A headcount that never changes gives exactly the results of one all-day shift of that size.
 10. An agent who comes back on duty during a call finishes it first.
+11. Within the limits that README.md gives, a client that keeps reading gets each comparison's last result exactly once, whatever else it sends.
 
 ## Other rules
 

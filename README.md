@@ -131,7 +131,7 @@ A client that reads at least 1,000 bytes a second is never dropped for its readi
 
 A client that reads nothing while its replies are backed up is dropped within 15 minutes, with a reset, and its comparisons stop. The server waits 13 minutes for a sign of reading, and a very large receive buffer can hide a slow client's reading for longer. Linux may grow one past 5 MB while you read large results quickly. If you then slow down, read at least 200 bytes a second for each MB, or else fix the buffer's size with `SO_RCVBUF`.
 
-When the server ends a connection as `idle` or for a `bad_line`, a client that goes on reading gets every last result and then the error, whatever it has sent since. Those later requests get no answer. The connection's end comes right after the error. The server waits for as long as the replies keep arriving, with the same 13 minutes for a sign of reading. Once the client's system has them all, it allows another 13 minutes to read them, unless a new client needs the place. After that, sending anything causes a reset. A shutdown cuts all of these waits to about three seconds.
+When the server ends a connection as `idle` or for a `bad_line`, a client that goes on reading gets every last result and then the error, whatever it has sent since. Those later requests get no answer, and the connection's end comes right after the error. The server waits for as long as the client keeps taking replies, with the same 13 minutes for a sign of reading. Once the client's system has them all, the client has another 13 minutes to read them, unless the server is full and needs the place. A line that it sends after that may cause a reset. A shutdown cuts all of these waits to about three seconds.
 
 [NOTES.md](NOTES.md) says how calls are modeled.
 
