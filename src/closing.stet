@@ -10,7 +10,10 @@ import server/listener
 // about 400 KB, so at 1,000 bytes a second it may show no progress for seven minutes.
 pub const max_stall = 13m
 
-const check_interval = 100ms
+// Nothing wakes a task when its replies arrive, so it has to look. It looks soon at first, because
+// most clients are gone at once, and each keeps its place until then.
+const first_pause = 500us
+const longest_pause = 100ms
 
 // Tells the client that there are no more replies, and waits until its system has them all. In a
 // shutdown it leaves that wait to the listener, which keeps to the shutdown's time limit.
@@ -21,10 +24,12 @@ pub fn deliver(edit connection: listener.Connection) {
   Net.shutdown(socket)
 
   var undelivered = Net.unacked_bytes(socket), last_progress = Clock.monotonic()
+  var pause = first_pause
   while undelivered > 0 and not listener.is_draining() {
     has_stalled = Clock.monotonic() - last_progress > max_stall
     if has_stalled or Net.peek(socket) is :broken { fail listener.EndReason.aborted }
-    if tasks.sleep(check_interval) is not :woke { return }
+    if tasks.sleep(pause) is not :woke { return }
+    pause = min(pause * 2, longest_pause)
 
     left = Net.unacked_bytes(socket)
     if left < undelivered { last_progress = Clock.monotonic() }

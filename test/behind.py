@@ -50,3 +50,11 @@ with server(STET_MEMORY="32M"):
         client.socket.sendall(b"\n")
         assert client.receive()["code"] == "bad_line"
         time.sleep(0.1)
+
+# Nor do clients that leave at once, one after another.
+with server(STET_MEMORY="128M"):
+    for _ in range(1000):
+        client = Client()
+        client.socket.sendall(b"\n")
+        assert client.receive()["code"] == "bad_line"
+        client.close()
