@@ -1,8 +1,9 @@
 #!/usr/bin/env python3
 """Ends the connection of a client that is behind with its reading, and still sending."""
 import time
+from concurrent.futures import ThreadPoolExecutor
 
-from support.harness import ENDLESS, Client, server
+from support.harness import DETAILED, ENDLESS, Client, server
 
 # With no pause, the replies fit in the systems' buffers, however fast the machine is.
 for count, pause in [(8, 0.5), (20, 0)]:
@@ -23,14 +24,19 @@ for count, pause in [(8, 0.5), (20, 0)]:
         client.socket.settimeout(1)
         assert client.lines.read() == b""
 
-# A client may finish a long write before it reads, when its first line has ended the connection.
-with server():
-    client = Client()
-    for n in range(20):
-        client.send("compare", str(n), **ENDLESS)
-    client.socket.sendall(b"\n" + b"x" * (50 << 20))
-    assert all(client.next_ending()["status"] == "disconnected" for _ in range(20))
-    assert client.receive()["code"] == "bad_line"
+# A client may finish a long write before it reads on, when its first line has ended the connection.
+# It reads until it sees that end, since progress that backs up would keep the line from being read.
+# The other results are too long for the client's buffer, and DETAILED's for the server's too.
+for count, comparison in [(20, ENDLESS), (3, DETAILED)]:
+    with ThreadPoolExecutor() as pool, server():
+        client = Client(receive_buffer=16_384)
+        for n in range(count):
+            client.send("compare", str(n), **comparison)
+        write = pool.submit(client.socket.sendall, b"\n" + b"x" * (50 << 20))
+        assert client.next_ending()["status"] == "disconnected"
+        write.result()
+        assert all(client.next_ending()["status"] == "disconnected" for _ in range(count - 1))
+        assert client.receive()["code"] == "bad_line"
 
 # A shutdown keeps to its time limit while the server waits for such a client.
 with server() as process:
