@@ -129,7 +129,7 @@ An error has the `type` `error`, a `code` and a `message`. One with an `id` refu
 
 A client that reads at least 1,000 bytes a second is never dropped for its reading. It may miss some progress, but not a last result. Replies arrive in the order that they were sent, so a slow reader gets older progress first, even ahead of a cancel's answer.
 
-A client that reads nothing while its replies are backed up is dropped within 15 minutes, with a reset, and its comparisons stop. The server waits 13 minutes for a sign of reading, and a very large receive buffer can hide a slow client's reading for longer. Linux may grow one past 5 MB while you read large results quickly. If you then slow down, read at least 200 bytes a second for each MB, or else fix the buffer's size with `SO_RCVBUF`.
+While replies are backed up, further requests wait unread, so a long write may not finish until you read. A client that then reads nothing is dropped within 15 minutes, with a reset, and its comparisons stop. The server waits 13 minutes for a sign of reading, and a very large receive buffer can hide a slow client's reading for longer. Linux may grow one past 5 MB while you read large results quickly. If you then slow down, read at least 200 bytes a second for each MB, or else fix the buffer's size with `SO_RCVBUF`.
 
 When the server ends a connection as `idle` or for a `bad_line`, a client that goes on reading gets every last result and then the error, whatever it has sent since. Those later requests get no answer, and the connection's end comes right after the error. The server waits for as long as the client keeps taking replies, with the same 13 minutes for a sign of reading. Once the client's system has them all, the client has another 13 minutes to read them, unless the server is full and needs the place. A line that it sends after that may cause a reset. A shutdown cuts all of these waits to about three seconds.
 
