@@ -1,6 +1,5 @@
 // These tests run the real main on a simulated network and clock, so a wait takes no time and a
 // race can be repeated.
-import format
 import json
 import net
 import tasks
@@ -11,36 +10,17 @@ import ./headcount { AgentCount }
 import ./plan { Comparison, Goal, Headcount, PeriodMinutes, Plan, Roster, Shift, SkillTarget }
 import ./protocol { Code, Reply, Report, Request, Submission, max_line_size }
 import ./samples { first_shift, help_desk }
+import ./scenes/client {
+  closing_error, compare, expect_invalid, is_about, outcome, periods_of, ping, pong, reports, run,
+  send, skills_of, with_server,
+}
 import ./score { Period, SkillStanding }
 import ./tally { Tally }
 import ./trial { Standing, Trial }
 
-fn with_server(scenario: fn()) {
-  scenarios.run(main, settings: ["--listen", "127.0.0.1:8090"], scenario)
-}
-
-// Sends lines on the named connection, which stays open, and returns the lines that come back.
-fn send(connection: Str, lines: [Text]) -> List<Text> {
-  reply = write_bytes(connection, lines.map(line => "{line}\n").join(""), 1s)
-  reply.bytes().utf8_lossy().lines().map(line => "{line}")
-}
-
 fn receive(connection: Str) -> List<Text> { send(connection, []) }
 
-const ping = `{"type":"ping","id":"p"}`
-const pong = `{"type":"pong","id":"p"}`
-
 fn ping_as(id: Str) -> Text { `{"type":"ping","id":"` + id + `"}` }
-
-fn compare(id: Str, take comparison: Comparison) -> Text {
-  json.encode(Request.compare(Submission { id, comparison: format.Flat(comparison) }))
-}
-
-fn reports(id: Str, lines: [Text]) -> List<Report> {
-  lines.filter_map(line => {
-    if json.decode<Reply>(line) is :result(report) and report.id == id { report } else { none }
-  })
-}
 
 test "a comparison streams its results until every roster is clear" with scenarios {
   // A huge roster and a high target make this take two turns.
@@ -68,14 +48,6 @@ test "a result has the days and the counts on the wire" with scenarios {
         + `"calls":{"offered":142,"answered":126,"on_time":117,"hung_up":15,"still_waiting":1}}]}`,
     ]
   })
-}
-
-// Returns a comparison's last report, after checking that it ended once, and at its end.
-fn outcome(id: Str, lines: [Text]) -> Report {
-  stream = reports(id, lines)
-  expect stream.find_where(report => report.status is not :running) == stream.size - 1
-  expect stream.map(report => report.days).is_sorted()
-  stream[stream.size - 1]
 }
 
 test "the seed picks the callers, and is 1 if it's left out" with scenarios {
@@ -113,14 +85,6 @@ fn skill_target(skill: Str, share: Str, seconds: Int) -> Text {
 
 fn morning_with_targets(targets: [Text]) -> Text {
   morning_with(`"skill_targets":[` + targets.join(",") + "]")
-}
-
-fn skills_of(roster: Standing) -> List<SkillStanding> {
-  (roster.skills else panic("the result is by skill")).value
-}
-
-fn is_about(estimate: Estimate?, share: F64) -> Bool {
-  estimate is some(range) and (F64(range.share) - share).abs() < 0.015
 }
 
 test "an empty list of skill targets adds each skill, and changes nothing else" with scenarios {
@@ -176,8 +140,6 @@ fn two_languages(take skills: List<Name>) -> Comparison {
   comparison
 }
 
-fn run(comparison: Comparison) -> Report { outcome("q", send("a", [compare("q", comparison)])) }
-
 test "a roster that answers no French call is below a target for French" with scenarios {
   var comparison = two_languages(["english"])
   with_server(() => {
@@ -206,14 +168,6 @@ test "a roster keeps running while one skill is too close" with scenarios {
   })
 }
 
-fn expect_invalid(request: Text, reason: Str) {
-  lines = send("a", [request, ping])
-  expect json.decode<Reply>(lines[0]) is :error(problem)
-    and problem.code is :invalid
-    and problem.message.contains(reason)
-  expect lines[1..] == [pong]
-}
-
 test "a bad skill target is explained, and the connection carries on" with scenarios {
   tech = skill_target("tech", "0.8", 20)
   (request, reason) = each(
@@ -226,10 +180,6 @@ test "a bad skill target is explained, and the connection carries on" with scena
     (morning_with(`"skill_targets":null`), "skill_targets"),
   )
   with_server(() => expect_invalid(request, reason))
-}
-
-fn periods_of(skill: SkillStanding) -> List<Period> {
-  skill.periods else panic("the result has periods")
 }
 
 fn expect_periods_add_up(report: Report) {
@@ -793,10 +743,6 @@ fn leave(socket: net.Conn, exit: Exit) {
   }
 }
 
-fn closing_error(lines: [Text]) -> Code? {
-  if json.decode<Reply>(try lines.last()) is :error(problem) { problem.code } else { none }
-}
-
 type PauseSeconds = Int where 0 <= it <= 200
 type Pauses = List<PauseSeconds> where it.size <= 3
 
@@ -903,40 +849,6 @@ test "a shutdown loses no result that is backed up" with scenarios {
 
     for id in backlog_ids { expect outcome(id, lines).status is :out_of_days }
     expect lines[lines.size - 1].contains(`"code":"shutdown"`)
-  })
-}
-
-test "a mistake in a comparison is explained" with scenarios {
-  (right, wrong, reason) = each(
-    (`"agents":3`, `"agents":-1`, "rosters[0].shifts[0].agents"),
-    (`"share":0.8000`, `"share":80`, "target.share"),
-    (`"max_days":2000`, `"max_days":0`, "max_days"),
-    (`"max_days"`, `"maxdays"`, "maxdays"),
-    (`"team":"desk"`, `"team":"dusk"`, "there is no team dusk"),
-  )
-  with_server(() => {
-    [line] = send("a", [compare("q", help_desk([3])).replace(right, wrong)]) else panic("one reply")
-    expect line.starts_with(`{"type":"error","id":"q","code":"invalid",`)
-    expect line.contains(reason)
-  })
-}
-
-test "a bad request is refused by its id, and the connection carries on" with scenarios {
-  with_server(() => {
-    expect send("a", [`{"type":"ping","id":"x","loud":true}`, ping]) == [
-      `{"type":"error","id":"x","code":"invalid",`
-        + `"message":"\"loud\": line 1: the name at column 25 isn't allowed here"}`,
-      pong,
-    ]
-  })
-}
-
-test "a request that repeats a field is refused by its id" with scenarios {
-  field = each(`"seed":1`, `"agents":3`, `"type":"compare"`)
-  with_server(() => {
-    lines = send("a", [compare("q", help_desk([3])).replace(field, "{field},{field}"), ping])
-    expect lines[0].starts_with(`{"type":"error","id":"q","code":"invalid",`)
-    expect lines[1..] == [pong]
   })
 }
 
