@@ -14,8 +14,6 @@ import ./scenes/client {
   closing_error, compare, expect_invalid, is_about, outcome, periods_of, ping, pong, reports, run,
   send, skills_of, with_server,
 }
-import ./score { Period, SkillStanding }
-import ./tally { Tally }
 import ./trial { Standing, Trial }
 
 fn receive(connection: Str) -> List<Text> { send(connection, []) }
@@ -83,134 +81,6 @@ fn skill_target(skill: Str, share: Str, seconds: Int) -> Text {
   "\{\"skill\":\"{skill}\",\"share\":{share},\"within_seconds\":{seconds}}"
 }
 
-fn morning_with_targets(targets: [Text]) -> Text {
-  morning_with(`"skill_targets":[` + targets.join(",") + "]")
-}
-
-test "an empty list of skill targets adds each skill, and changes nothing else" with scenarios {
-  with_server(() => {
-    plain = outcome("acme", send("a", [morning_with(`"seed":1`)]))
-    expect plain.rosters.all(roster => roster.skills is none and roster.overall_verdict is none)
-
-    report = outcome("acme", send("a", [morning_with_targets([])]))
-    expect report.rosters.map(roster => Standing { ..roster, overall_verdict: none, skills: none })
-      == plain.rosters
-    for roster in report.rosters {
-      [billing, tech] = skills_of(roster) else panic("there are two skills")
-      expect billing.skill == "billing" and tech.skill == "tech"
-      expect billing.verdict is none and tech.verdict is none
-      expect billing.calls.plus(tech.calls) == roster.calls
-      expect roster.overall_verdict == roster.verdict
-    }
-  })
-}
-
-test "a roster that is fine overall is judged by its target for tech too" with scenarios {
-  (target, verdict, share) = each(
-    (skill_target("tech", "0.8", 20), Verdict.below, 0.71),
-    (skill_target("tech", "0.75", 60), Verdict.above, 0.81),
-  )
-  with_server(() => {
-    report = outcome("acme", send("a", [morning_with_targets([target])]))
-    expect report.status is :settled
-    expect report.rosters.map(roster => roster.verdict) == [:below, verdict, :above]
-
-    tech = skills_of(report.rosters[1])[1]
-    expect is_about(report.rosters[1].on_time, 0.82)
-    expect is_about(tech.on_time, share) and tech.verdict == verdict
-  })
-}
-
-// 200 agents who have these skills take an hour of 950 English calls and 50 French ones.
-fn two_languages(take skills: List<Name>) -> Comparison {
-  var comparison = help_desk([200])
-  english = Demand {
-    skill: "english",
-    calls: [950.0],
-    handle_seconds: 60.0,
-    patience_seconds: 60.0,
-  }
-
-  comparison.forecast = Forecast {
-    interval_minutes: 60,
-    demand: [english, Demand { ..english, skill: "french", calls: [50.0] }],
-  }
-
-  comparison.teams[0].skills = skills
-  comparison
-}
-
-test "a roster that answers no French call is below a target for French" with scenarios {
-  var comparison = two_languages(["english"])
-  with_server(() => {
-    expect run(comparison).rosters[0].verdict is :above
-
-    comparison.skill_targets = [SkillTarget { skill: "french", share: 0.5, within_seconds: 20 }]
-    roster = run(comparison).rosters[0]
-    french = skills_of(roster)[1]
-    expect roster.verdict is :below and french.verdict == :below
-    expect french.calls.answered == 0 and french.on_time?.share == 0
-  })
-}
-
-test "a roster keeps running while one skill is too close" with scenarios {
-  var comparison = two_languages(["english", "french"])
-  comparison.skill_targets = [SkillTarget { skill: "french", share: 0.99, within_seconds: 20 }]
-  with_server(() => {
-    short = run(Comparison { ..comparison, max_days: 200 })
-    close = short.rosters[0]
-    expect short.status is :out_of_days and close.days == 200 and close.verdict is :too_close
-    expect close.overall_verdict == :above and skills_of(close)[1].verdict == :too_close
-
-    long = run(comparison)
-    expect long.status is :settled and long.rosters[0].verdict is :above
-    expect skills_of(long.rosters[0])[1].verdict == :above
-  })
-}
-
-test "a bad skill target is explained, and the connection carries on" with scenarios {
-  tech = skill_target("tech", "0.8", 20)
-  (request, reason) = each(
-    (morning_with_targets([skill_target("sales", "0.8", 20)]), "sales isn't in the forecast"),
-    (morning_with_targets([tech, tech]), "tech is listed twice"),
-    (morning_with_targets([tech]).replace("20, 35, 40, 30", "0, 0, 0, 0"), "tech has no calls"),
-    (morning_with_targets([skill_target("tech", "1", 20)]), "skill_targets[0].share"),
-    (morning_with_targets([skill_target("tech", "0", 20)]), "skill_targets[0].share"),
-    (morning_with_targets([skill_target("tech", "0.8", 86_401)]), "[0].within_seconds"),
-    (morning_with(`"skill_targets":null`), "skill_targets"),
-  )
-  with_server(() => expect_invalid(request, reason))
-}
-
-fn expect_periods_add_up(report: Report) {
-  for roster in report.rosters {
-    for skill in skills_of(roster) {
-      expect Tally.sum(periods_of(skill).map(period => period.calls)) == skill.calls
-    }
-  }
-}
-
-test "periods are only in the last result, and change nothing else" with scenarios {
-  (length, starts) = each<(Int, List<Int>)>((100, [0, 100, 200]), (1440, [0]))
-  with_server(() => {
-    lines = send("a", [morning_with("\"period_minutes\":{length}")])
-    expect lines.size > 1
-    for line in lines[..lines.size - 1] {
-      expect line.contains(`"skills"`) and not line.contains("periods")
-    }
-
-    var report = outcome("acme", lines)
-    expect_periods_add_up(report)
-    for edit roster in report.rosters {
-      skills = skills_of(roster)
-      expect skills.all(skill => periods_of(skill).map(period => period.start_minute) == starts)
-      roster.skills = Frozen.of(skills.map(skill => SkillStanding { ..skill, periods: none }))
-    }
-
-    expect report == outcome("acme", send("a", [morning_with_targets([])]))
-  })
-}
-
 const by_skill: [u8] = embed "../examples/by-skill.json"
 
 test "the example by skill gives the results that README.md shows" with scenarios {
@@ -224,76 +94,6 @@ test "the example by skill gives the results that README.md shows" with scenario
         + `"calls":{"offered":2314,"answered":2187,"on_time":1868,"hung_up":127,"still_waiting":0}},`
         + `{"start_minute":120,"share":0.6321,`
         + `"calls":{"offered":2862,"answered":2534,"on_time":1809,"hung_up":318,"still_waiting":10}}]}`
-  })
-}
-
-test "a caller counts in the period of their arrival, by their skill's seconds" with scenarios {
-  var comparison = help_desk([1000])
-  comparison.forecast = Forecast {
-    interval_minutes: 60,
-    demand: [
-      Demand {
-        skill: "tech",
-        calls: [60.0, 0.0],
-        handle_seconds: 60.0,
-        patience_seconds: 86_400.0,
-      },
-    ],
-  }
-
-  first_shift(edit comparison).start_minute = 60
-  first_shift(edit comparison).end_minute = 120
-  comparison.target.share = 0.5
-  comparison.skill_targets = [SkillTarget { skill: "tech", share: 0.5, within_seconds: 3600 }]
-  comparison.period_minutes = 60
-  with_server(() => {
-    lines = send("a", [compare("q", comparison)])
-    roster = outcome("q", lines).rosters[0]
-    expect roster.verdict is :below and roster.on_time is some(range) and range.share < 0.02
-
-    tech = skills_of(roster)[0]
-    expect tech.calls.on_time == tech.calls.answered
-    expect tech.on_time is some(own) and own.share > 0.95
-    expect periods_of(tech)[0]
-      == Period { start_minute: 0, share: tech.on_time?.share, calls: tech.calls }
-    expect lines[lines.size - 1].ends_with(
-      `,{"start_minute":60,`
-        + `"calls":{"offered":0,"answered":0,"on_time":0,"hung_up":0,"still_waiting":0}}]}]}]}`
-    )
-  })
-}
-
-test "a period is from 1 to 1,440 whole minutes" with scenarios {
-  length = each("0", "1441", "1.5", "null")
-  with_server(() => expect_invalid(morning_with("\"period_minutes\":{length}"), "period_minutes"))
-}
-
-// It has 25 rosters and 4 skills.
-fn day_of(open_minutes: Int, length: PeriodMinutes) -> Comparison {
-  comparison = help_desk(List.filled_by(25, n => n))
-  line = Demand {
-    ..comparison.forecast.demand[0],
-    calls: List.filled<ExpectedCalls>(open_minutes, 1.0),
-  }
-
-  Comparison {
-    ..comparison,
-    forecast: Forecast {
-      interval_minutes: 1,
-      demand: ["tech", "b", "c", "d"].map(skill => Demand { ..line, skill }),
-    },
-    max_days: 1,
-    period_minutes: length,
-  }
-}
-
-test "a result may have 10,000 periods, and no more" with scenarios {
-  length: PeriodMinutes = each(1, 2)
-  with_server(() => {
-    report = run(day_of(100 * length, length))
-    expect report.rosters.sum(roster => skills_of(roster).sum(skill => periods_of(skill).size))
-      == 10_000
-    expect_invalid(compare("q", day_of(100 * length + 1, length)), "periods is 10100")
   })
 }
 

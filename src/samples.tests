@@ -1,6 +1,17 @@
 // Comparisons for the other tests to start from.
+import json
 import ./forecast { Demand, Forecast }
 import ./plan { Comparison, Goal, Roster, Shift, Team }
+import ./protocol { Request }
+
+pub const morning_file: [u8] = embed "../examples/morning.json"
+
+// README.md's first example. Its rosters are `lean`, `peak cover` and `generous`, its teams are
+// `clerks` and `seniors`, and it has four hours of `billing` and `tech` calls.
+pub fn morning() -> Comparison {
+  :compare(submission) = json.decode<Request>(morning_file) else panic("it's a comparison")
+  submission.comparison.value
+}
 
 // An hour with 30 calls of four minutes, and a roster for each of these numbers of agents.
 pub fn help_desk(agent_counts: [Int]) -> Comparison {

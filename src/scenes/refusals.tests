@@ -1,7 +1,11 @@
 // Requests that are refused as `invalid`, and the limits that they're over.
 import server/scenarios
-import /src/samples { help_desk }
-import ./client { expect_invalid, ping, pong, rewritten, send, with_server }
+import /src/forecast { Demand, ExpectedCalls, Forecast }
+import /src/plan { Comparison, PeriodMinutes, SkillTarget }
+import /src/samples { help_desk, morning }
+import ./client {
+  compare, expect_invalid, periods_of, ping, pong, rewritten, run, send, skills_of, with_server,
+}
 
 with scenarios
 
@@ -29,4 +33,70 @@ test "a mistake in a comparison is explained" {
 test "a request that repeats a field is refused by its id" {
   field = each(`"seed":1`, `"agents":3`, `"type":"compare"`)
   with_server(() => expect_invalid(rewritten(help_desk([3]), field, "{field},{field}"), "twice"))
+}
+
+// Skill targets
+
+fn morning_with_targets(take targets: List<SkillTarget>) -> Comparison {
+  Comparison { ..morning(), skill_targets: targets }
+}
+
+test "a bad skill target is explained, and the connection carries on" {
+  tech = SkillTarget { skill: "tech", share: 0.75, within_seconds: 60 }
+  sales = SkillTarget { ..tech, skill: "sales" }
+  good = morning_with_targets([tech])
+  [billing_calls, tech_calls] = good.forecast.demand else panic("there are two skills")
+  no_tech_calls = Forecast {
+    ..good.forecast,
+    demand: [billing_calls, Demand { ..tech_calls, calls: [0.0, 0.0, 0.0, 0.0] }],
+  }
+
+  (request, reason) = each(
+    (compare("q", morning_with_targets([sales])), "sales isn't in the forecast"),
+    (compare("q", morning_with_targets([tech, tech])), "tech is listed twice"),
+    (compare("q", Comparison { ..good, forecast: no_tech_calls }), "tech has no calls"),
+    (rewritten(good, `"share":0.7500`, `"share":1`), "skill_targets[0].share"),
+    (rewritten(good, `"share":0.7500`, `"share":0`), "skill_targets[0].share"),
+    (rewritten(good, `"within_seconds":60`, `"within_seconds":86401`), "[0].within_seconds"),
+    (rewritten(morning_with_targets([]), "[]", "null"), "skill_targets"),
+  )
+  with_server(() => expect_invalid(request, reason))
+}
+
+// Periods
+
+// It has 25 rosters and 4 skills.
+fn day_of(open_minutes: Int, length: PeriodMinutes) -> Comparison {
+  comparison = help_desk(List.filled_by(25, n => n))
+  line = Demand {
+    ..comparison.forecast.demand[0],
+    calls: List.filled<ExpectedCalls>(open_minutes, 1.0),
+  }
+
+  Comparison {
+    ..comparison,
+    forecast: Forecast {
+      interval_minutes: 1,
+      demand: ["tech", "b", "c", "d"].map(skill => Demand { ..line, skill }),
+    },
+    max_days: 1,
+    period_minutes: length,
+  }
+}
+
+test "a period is from 1 to 1,440 whole minutes" {
+  hourly = Comparison { ..morning(), period_minutes: 60 }
+  length = each("0", "1441", "1.5", "null")
+  request = rewritten(hourly, `"period_minutes":60`, `"period_minutes":` + length)
+  with_server(() => expect_invalid(request, "period_minutes"))
+}
+
+test "a result may have 10,000 periods, and no more" {
+  length: PeriodMinutes = each(1, 2)
+  with_server(() => {
+    report = run(day_of(100 * length, length))
+    expect report.rosters.sum(roster => skills_of(roster).sum(skill => periods_of(skill).size))
+      == 10_000
+    expect_invalid(compare("q", day_of(100 * length + 1, length)), "periods is 10100")
+  })
 }
