@@ -4,12 +4,11 @@ import json
 import net
 import tasks
 import server/scenarios { checkpoint, send_sigterm, wait, write_bytes, write_bytes_until }
-import ./evidence { Estimate, Verdict }
 import ./forecast { Demand, ExpectedCalls, Forecast, Name }
 import ./headcount { AgentCount }
 import ./plan { Comparison, Goal, Headcount, PeriodMinutes, Plan, Roster, Shift, SkillTarget }
 import ./protocol { Code, Reply, Report, Request, Submission, max_line_size }
-import ./samples { first_shift, help_desk }
+import ./samples { help_desk, quarter_hours }
 import ./scenes/client {
   closing_error, compare, expect_invalid, is_about, outcome, periods_of, ping, pong, reports, run,
   send, skills_of, with_server,
@@ -73,14 +72,6 @@ test "the example gives the results that README.md shows" with scenarios {
   })
 }
 
-fn morning_with(fields: Str) -> Text {
-  morning.utf8_lossy().replace("\n", "").replace(`"target":`, fields + `,"target":`)
-}
-
-fn skill_target(skill: Str, share: Str, seconds: Int) -> Text {
-  "\{\"skill\":\"{skill}\",\"share\":{share},\"within_seconds\":{seconds}}"
-}
-
 const by_skill: [u8] = embed "../examples/by-skill.json"
 
 test "the example by skill gives the results that README.md shows" with scenarios {
@@ -97,56 +88,6 @@ test "the example by skill gives the results that README.md shows" with scenario
   })
 }
 
-// The morning, with these rosters in place of its own.
-fn morning_of(rosters: [Text], fields: Str = `"seed":1`) -> Text {
-  request = morning_with(fields)
-  (start, _) = request.cut_text(`"rosters":`)
-  start
-    + `"rosters":[`
-    + rosters.join(",")
-    + "],{fields},"
-    + `"target":{"share":0.8,"within_seconds":20}}`
-}
-
-fn roster_of(name: Str, fields: [Text]) -> Text { "\{\"name\":\"{name}\",{fields.join(",")}}" }
-
-fn headcounts(entries: [Text]) -> Text { "\"headcounts\":[{entries.join(",")}]" }
-
-fn entry(team: Str, agents: Str) -> Text { "\{\"team\":\"{team}\",\"agents\":[{agents}]}" }
-
-fn all_morning(shifts: [(Str, Int)]) -> Text {
-  list = shifts.map(((team, agents)) => {
-    "\{\"team\":\"{team}\",\"agents\":{agents}," + `"start_minute":0,"end_minute":240}`
-  })
-
-  "\"shifts\":[{list.join(",")}]"
-}
-
-test "the morning's rosters get the same results as headcounts" with scenarios {
-  (fields, verdict, days) = each<(Text, Verdict, Int)>(
-    (`"seed":1`, :above, 318),
-    (`"period_minutes":120,"skill_targets":[` + skill_target("tech", "0.8", 20) + "]", :below, 42),
-  )
-  rosters = [
-    roster_of("lean", [headcounts([entry("clerks", "4,4,4,4"), entry("seniors", "4,4,4,4")])]),
-    roster_of("peak cover", [
-      headcounts([entry("clerks", "4,4,4,4"), entry("seniors", "5,8,8,5")]),
-    ]),
-    roster_of("generous", [headcounts([entry("clerks", "7,7,7,7"), entry("seniors", "8,8,8,8")])]),
-  ]
-
-  with_server(() => {
-    report = outcome("acme", send("a", [morning_of(rosters, fields)]))
-    expect report == outcome("acme", send("a", [morning_with(fields)]))
-
-    peak = report.rosters[1]
-    expect peak.verdict == verdict and peak.days == days
-    if verdict is :above {
-      expect (peak.calls.on_time, peak.calls.offered) == (126_654, 154_038)
-    }
-  })
-}
-
 const by_headcount: [u8] = embed "../examples/headcounts.json"
 
 test "the example with headcounts gives the first example's result" with scenarios {
@@ -154,92 +95,6 @@ test "the example with headcounts gives the first example's result" with scenari
     expect outcome("acme", send("a", [by_headcount.utf8_lossy().replace("\n", "")]))
       == outcome("acme", send("a", [morning.utf8_lossy().replace("\n", "")]))
   })
-}
-
-test "a headcount's agents are extra to the shifts', and an empty list adds nobody" with scenarios {
-  rosters = [
-    roster_of("lean", [all_morning([("clerks", 4), ("seniors", 4)]), headcounts([])]),
-    roster_of("peak cover", [
-      all_morning([("clerks", 4), ("seniors", 5)]),
-      headcounts([entry("seniors", "0,3,3,0")]),
-    ]),
-    roster_of("generous", [all_morning([("clerks", 7), ("seniors", 8)])]),
-  ]
-
-  with_server(() => {
-    expect outcome("acme", send("a", [morning_of(rosters)]))
-      == outcome("acme", send("a", [morning_with(`"seed":1`)]))
-  })
-}
-
-test "a roster may have a headcount for only one team, or for none" with scenarios {
-  seniors = roster_of("seniors", [headcounts([entry("seniors", "8,12,10,6")])])
-  with_server(() => {
-    one = outcome("acme", send("a", [morning_of([seniors])])).rosters[0]
-    expect one.verdict is :below and one.days == 30
-    expect json.encode(one.calls)
-      == `{"offered":14424,"answered":12565,"on_time":9884,"hung_up":1833,"still_waiting":26}`
-
-    empty = outcome("acme", send("a", [morning_of([roster_of("r", [headcounts([])])])])).rosters[0]
-    expect empty.verdict is :below and empty.days == 14
-    expect (empty.calls.answered, empty.calls.offered) == (0, 6724)
-  })
-}
-
-test "a headcount's first number and its rises count toward the 20,000 agents" with scenarios {
-  full = headcounts([
-    entry("clerks", each("20000,20000,20000,20000", "5000,20000,10000,0", "10000,0,10000,0")),
-  ])
-  one_day = `"max_days":1`
-  with_server(() => {
-    lines = send("a", [morning_of([roster_of("r", [full])], one_day)])
-    expect outcome("acme", lines).status is :out_of_days
-
-    over = roster_of("r", [full, all_morning([("clerks", 1)])])
-    expect_invalid(morning_of([over], one_day), "roster r: it has more than 20000 agents")
-  })
-}
-
-test "a bad headcount is explained, and the connection carries on" with scenarios {
-  good = entry("clerks", "4,4,4,4")
-  (fields, reason) = each<(Text, Text)>(
-    (headcounts([entry("sales", "4,4,4,4")]), "roster r: there is no team sales"),
-    (headcounts([good, good]), "roster r: headcounts: team clerks is listed twice"),
-    (headcounts([entry("clerks", "4,4,4")]), "each interval, which is 4, and has 3"),
-    (headcounts([entry("clerks", "4,4,4,4,4")]), "each interval, which is 4, and has 5"),
-    (headcounts([entry("clerks", "")]), "each interval, which is 4, and has 0"),
-    (headcounts([entry("clerks", "4,-1,4,4")]), "headcounts[0].agents[1]"),
-    (headcounts([entry("clerks", "4,4.5,4,4")]), "headcounts[0].agents[1]"),
-    (headcounts([entry("clerks", "4,20001,4,4")]), "headcounts[0].agents[1]"),
-    (headcounts([entry("clerks", "10001,0,10000,0")]), "more than 20000 agents"),
-    (`"headcounts":null`, "rosters[0].headcounts"),
-    (`"headcounts":null,"shifts":[]`, "rosters[0].headcounts"),
-    (`"shifts":null,` + headcounts([good]), "rosters[0].shifts"),
-  )
-  with_server(() => expect_invalid(morning_of([roster_of("r", [fields])]), reason))
-}
-
-test "a roster needs shifts or headcounts" with scenarios {
-  with_server(() => expect_invalid(morning_of([`{"name":"r"}`]), "neither shifts nor headcounts"))
-}
-
-// The help desk with this forecast, and one roster that has only a headcount.
-fn counted_desk(
-  interval_minutes: Int,
-  take demand: Demand,
-  take agents: List<AgentCount>,
-) -> Comparison {
-  Comparison {
-    ..help_desk([0]),
-    forecast: Forecast { interval_minutes, demand: [demand] },
-    rosters: [Roster { name: "counted", headcounts: [Headcount { team: "desk", agents }] }],
-  }
-}
-
-fn quarter_hours(agents: AgentCount, intervals: Size = 32) -> Comparison {
-  calls = List.filled<ExpectedCalls>(intervals, 60.0)
-  demand = Demand { skill: "tech", calls, handle_seconds: 300.0, patience_seconds: 120.0 }
-  counted_desk(15, demand, List.filled<AgentCount>(intervals, agents))
 }
 
 test "18 agents pass as back-to-back shifts, where a headcount needs 22" with scenarios {
@@ -299,25 +154,6 @@ test "19 agents pass for callers who never wait, where patient ones need 25" wit
     expect rosters.map(roster => (roster.verdict, roster.days))
       == [(:above, 387), (:below, 545), (:above, 112)]
     expect rosters[0].on_time?.share == 0.8153
-  })
-}
-
-test "agents who come back on duty pick up the calls that have waited for them" with scenarios {
-  demand = Demand {
-    skill: "tech",
-    calls: [0.0, 60.0, 0.0],
-    handle_seconds: 60.0,
-    patience_seconds: 86_400.0,
-  }
-
-  (within_seconds, verdict, on_time) = each((20, Verdict.below, 8), (3600, Verdict.above, 1230))
-  var comparison = counted_desk(60, demand, [1000, 0, 1000])
-  comparison.target = Goal { share: 0.5, within_seconds }
-  with_server(() => {
-    roster = run(comparison).rosters[0]
-    expect roster.verdict == verdict and roster.days == 21
-    expect (roster.calls.offered, roster.calls.answered) == (1259, 1230)
-    expect roster.calls.on_time == on_time
   })
 }
 

@@ -1,7 +1,8 @@
 // Comparisons for the other tests to start from.
 import json
-import ./forecast { Demand, Forecast }
-import ./plan { Comparison, Goal, Roster, Shift, Team }
+import ./forecast { Demand, ExpectedCalls, Forecast, Name }
+import ./headcount { AgentCount }
+import ./plan { Comparison, Goal, Headcount, Roster, Shift, Team }
 import ./protocol { Request }
 
 pub const morning_file: [u8] = embed "../examples/morning.json"
@@ -12,6 +13,18 @@ pub fn morning() -> Comparison {
   :compare(submission) = json.decode<Request>(morning_file) else panic("it's a comparison")
   submission.comparison.value
 }
+
+pub fn morning_with_roster(take roster: Roster) -> Comparison {
+  Comparison { ..morning(), rosters: [roster] }
+}
+
+pub fn all_morning(team: Name, agents: AgentCount) -> Shift {
+  Shift { team, agents, start_minute: 0, end_minute: 240 }
+}
+
+pub fn clerks(take agents: List<AgentCount>) -> Headcount { Headcount { team: "clerks", agents } }
+
+pub fn seniors(take agents: List<AgentCount>) -> Headcount { Headcount { team: "seniors", agents } }
 
 // An hour with 30 calls of four minutes, and a roster for each of these numbers of agents.
 pub fn help_desk(agent_counts: [Int]) -> Comparison {
@@ -52,4 +65,24 @@ pub fn three_lines(agent_counts: [Int]) -> Comparison {
 
   comparison.teams[0].skills.push("sales")
   comparison
+}
+
+// The help desk with this forecast, and one roster that has only a headcount.
+pub fn counted_desk(
+  interval_minutes: Int,
+  take demand: Demand,
+  take agents: List<AgentCount>,
+) -> Comparison {
+  Comparison {
+    ..help_desk([0]),
+    forecast: Forecast { interval_minutes, demand: [demand] },
+    rosters: [Roster { name: "counted", headcounts: [Headcount { team: "desk", agents }] }],
+  }
+}
+
+// A steady headcount, for 60 calls of five minutes in each quarter of an hour.
+pub fn quarter_hours(agents: AgentCount, intervals: Size = 32) -> Comparison {
+  calls = List.filled<ExpectedCalls>(intervals, 60.0)
+  demand = Demand { skill: "tech", calls, handle_seconds: 300.0, patience_seconds: 120.0 }
+  counted_desk(15, demand, List.filled<AgentCount>(intervals, agents))
 }

@@ -1,8 +1,8 @@
 // Requests that are refused as `invalid`, and the limits that they're over.
 import server/scenarios
 import /src/forecast { Demand, ExpectedCalls, Forecast }
-import /src/plan { Comparison, PeriodMinutes, SkillTarget }
-import /src/samples { help_desk, morning }
+import /src/plan { Comparison, Headcount, PeriodMinutes, Roster, SkillTarget }
+import /src/samples { all_morning, clerks, help_desk, morning, morning_with_roster }
 import ./client {
   compare, expect_invalid, periods_of, ping, pong, rewritten, run, send, skills_of, with_server,
 }
@@ -98,5 +98,60 @@ test "a result may have 10,000 periods, and no more" {
     expect report.rosters.sum(roster => skills_of(roster).sum(skill => periods_of(skill).size))
       == 10_000
     expect_invalid(compare("q", day_of(100 * length + 1, length)), "periods is 10100")
+  })
+}
+
+// Headcounts
+
+fn morning_with_headcounts(take headcounts: List<Headcount>) -> Comparison {
+  morning_with_roster(Roster { name: "r", headcounts })
+}
+
+test "a roster needs shifts or headcounts" {
+  request = compare("q", morning_with_roster(Roster { name: "r" }))
+  with_server(() => expect_invalid(request, "neither shifts nor headcounts"))
+}
+
+test "a bad headcount is explained, and the connection carries on" {
+  good = clerks([4, 4, 4, 4])
+  (headcounts, reason) = each<(List<Headcount>, Text)>(
+    ([Headcount { ..good, team: "sales" }], "roster r: there is no team sales"),
+    ([good, good], "roster r: headcounts: team clerks is listed twice"),
+    ([clerks([4, 4, 4])], "each interval, which is 4, and has 3"),
+    ([clerks([4, 4, 4, 4, 4])], "each interval, which is 4, and has 5"),
+    ([clerks([])], "each interval, which is 4, and has 0"),
+    ([clerks([10_001, 0, 10_000, 0])], "more than 20000 agents"),
+  )
+  with_server(() => expect_invalid(compare("q", morning_with_headcounts(headcounts)), reason))
+}
+
+test "a headcount's numbers are whole, and from 0 to 20,000" {
+  good = morning_with_headcounts([clerks([4, 4, 4, 4])])
+  request = rewritten(good, "[4,4,4,4]", each("[4,-1,4,4]", "[4,4.5,4,4]", "[4,20001,4,4]"))
+  with_server(() => expect_invalid(request, "headcounts[0].agents[1]"))
+}
+
+test "a roster's shifts and headcounts can't be null" {
+  (roster, field) = each(
+    (Roster { name: "r", headcounts: [] }, "headcounts"),
+    (Roster { name: "r", shifts: [], headcounts: [] }, "headcounts"),
+    (Roster { name: "r", shifts: [], headcounts: [clerks([4, 4, 4, 4])] }, "shifts"),
+  )
+  request = rewritten(morning_with_roster(roster), "\"{field}\":[]", "\"{field}\":null")
+  with_server(() => expect_invalid(request, "rosters[0].{field}"))
+}
+
+test "a headcount's first number and its rises count toward the 20,000 agents" {
+  full = each(
+    clerks([20_000, 20_000, 20_000, 20_000]),
+    clerks([5000, 20_000, 10_000, 0]),
+    clerks([10_000, 0, 10_000, 0]),
+  )
+  var comparison = Comparison { ..morning_with_headcounts([full]), max_days: 1 }
+  with_server(() => {
+    expect run(comparison).status is :out_of_days
+
+    comparison.rosters[0].shifts = [all_morning("clerks", 1)]
+    expect_invalid(compare("q", comparison), "roster r: it has more than 20000 agents")
   })
 }
