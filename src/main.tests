@@ -1,11 +1,9 @@
 // These tests run the real main on a simulated network and clock, so a wait takes no time and a
 // race can be repeated.
-import json
 import net
 import tasks
 import server/scenarios { checkpoint, send_sigterm, wait, write_bytes, write_bytes_until }
 import ./forecast { Demand, ExpectedCalls, Forecast, Name }
-import ./headcount { AgentCount }
 import ./plan { Comparison, Goal, Headcount, PeriodMinutes, Plan, Roster, Shift, SkillTarget }
 import ./protocol { Code, Reply, Report, Request, Submission, max_line_size }
 import ./samples { help_desk, quarter_hours }
@@ -18,144 +16,6 @@ import ./trial { Standing, Trial }
 fn receive(connection: Str) -> List<Text> { send(connection, []) }
 
 fn ping_as(id: Str) -> Text { `{"type":"ping","id":"` + id + `"}` }
-
-test "a comparison streams its results until every roster is clear" with scenarios {
-  // A huge roster and a high target make this take two turns.
-  var comparison = help_desk([1, 20_000])
-  comparison.target.share = 0.95
-  with_server(() => {
-    stream = reports("q", send("a", [compare("q", comparison)]))
-    expect stream.map(report => report.status) == [:running, :running, :settled]
-    expect stream.map(report => report.rosters.map(roster => roster.verdict))
-      == [[:too_close, :too_close], [:below, :too_close], [:below, :above]]
-    expect 0 == stream[0].days < stream[1].days < stream[2].days
-    expect stream[1].rosters[0] == stream[2].rosters[0]
-  })
-}
-
-test "a result has the days and the counts on the wire" with scenarios {
-  with_server(() => {
-    expect send("a", [compare("q", Comparison { ..help_desk([3]), max_days: 5 })]) == [
-      `{"type":"result","id":"q","status":"running","days":0,"rosters":[`
-        + `{"name":"with-3","verdict":"too_close","days":0,`
-        + `"calls":{"offered":0,"answered":0,"on_time":0,"hung_up":0,"still_waiting":0}}]}`,
-      `{"type":"result","id":"q","status":"out_of_days","days":5,"rosters":[`
-        + `{"name":"with-3","verdict":"too_close","days":5,`
-        + `"on_time":{"share":0.8239,"low":0.0000,"high":1.0000},`
-        + `"calls":{"offered":142,"answered":126,"on_time":117,"hung_up":15,"still_waiting":1}}]}`,
-    ]
-  })
-}
-
-test "the seed picks the callers, and is 1 if it's left out" with scenarios {
-  request = compare("q", Comparison { ..help_desk([3]), max_days: 5, seed: 1 })
-  with_server(() => {
-    results = [`,"seed":1`, "", `,"seed":2`, `,"seed":-1`, `,"seed":4294967297`].map(seed => {
-      json.encode(Reply.result(outcome("q", send("a", [request.replace(`,"seed":1`, seed)]))))
-    })
-
-    expect results[0] == results[1]
-    expect Set.of(results).size == 4
-  })
-}
-
-const morning: [u8] = embed "../examples/morning.json"
-
-test "the example gives the results that README.md shows" with scenarios {
-  with_server(() => {
-    report = outcome("acme", send("a", [morning.utf8_lossy().replace("\n", "")]))
-    expect report.status is :settled and report.days == 318
-    expect report.rosters.map(roster => "{roster.name}: {roster.verdict} after {roster.days}")
-      == ["lean: below after 20", "peak cover: above after 318", "generous: above after 50"]
-    expect json.encode(report.rosters[0].calls)
-      == `{"offered":9594,"answered":7713,"on_time":5395,"hung_up":1868,"still_waiting":13}`
-  })
-}
-
-const by_skill: [u8] = embed "../examples/by-skill.json"
-
-test "the example by skill gives the results that README.md shows" with scenarios {
-  with_server(() => {
-    roster = outcome("acme", send("a", [by_skill.utf8_lossy().replace("\n", "")])).rosters[1]
-    expect roster.verdict is :below and roster.days == 42 and is_about(roster.on_time, 0.82)
-    expect json.encode(skills_of(roster)[1])
-      == `{"skill":"tech","verdict":"below","on_time":{"share":0.7104,"low":0.5357,"high":0.7995},`
-        + `"calls":{"offered":5176,"answered":4721,"on_time":3677,"hung_up":445,"still_waiting":10},`
-        + `"periods":[{"start_minute":0,"share":0.8073,`
-        + `"calls":{"offered":2314,"answered":2187,"on_time":1868,"hung_up":127,"still_waiting":0}},`
-        + `{"start_minute":120,"share":0.6321,`
-        + `"calls":{"offered":2862,"answered":2534,"on_time":1809,"hung_up":318,"still_waiting":10}}]}`
-  })
-}
-
-const by_headcount: [u8] = embed "../examples/headcounts.json"
-
-test "the example with headcounts gives the first example's result" with scenarios {
-  with_server(() => {
-    expect outcome("acme", send("a", [by_headcount.utf8_lossy().replace("\n", "")]))
-      == outcome("acme", send("a", [morning.utf8_lossy().replace("\n", "")]))
-  })
-}
-
-test "18 agents pass as back-to-back shifts, where a headcount needs 22" with scenarios {
-  shifts = List.filled_by(32, n => Shift {
-    team: "desk",
-    agents: 18,
-    start_minute: 15 * n,
-    end_minute: 15 * n + 15,
-  })
-
-  with_server(() => {
-    short = run(quarter_hours(18)).rosters[0]
-    expect short.verdict is :below and short.days == 20
-    expect (short.calls.on_time, short.calls.offered) == (22_431, 38_077)
-
-    enough = run(quarter_hours(22)).rosters[0]
-    expect enough.verdict is :above and enough.days == 278
-
-    relay = run(Comparison { ..quarter_hours(18), rosters: [Roster { name: "relay", shifts }] })
-    expect relay.rosters[0].verdict is :above and relay.days == 650
-  })
-}
-
-test "19 agents pass for the peak alone, where the whole day needs 22" with scenarios {
-  with_server(() => {
-    peak = run(quarter_hours(19, intervals: 1)).rosters[0]
-    expect peak.verdict is :above and peak.days == 164 and peak.on_time?.share == 0.8604
-
-    day = [19, 21, 22].map(agents => run(quarter_hours(agents)).rosters[0])
-    expect day.map(roster => (roster.verdict, roster.days))
-      == [(:below, 24), (:below, 80), (:above, 278)]
-    expect day[0].on_time?.share == 0.6539
-  })
-}
-
-fn with_patience(seconds: Str, agents: AgentCount) -> Text {
-  compare("q", quarter_hours(agents))
-    .replace(`"patience_seconds":120`, `"patience_seconds":` + seconds)
-}
-
-test "a patience of 0 is refused, with what to write instead" with scenarios {
-  request = with_patience(each("0", "0.0", "-0.0", "0e5"), 19)
-  with_server(
-    () => expect_invalid(
-      request,
-      "use 86400 for callers who never hang up, or 0.001 for those who never wait",
-    )
-  )
-}
-
-test "19 agents pass for callers who never wait, where patient ones need 25" with scenarios {
-  with_server(() => {
-    rosters = [("0.001", 19), ("86400", 24), ("86400", 25)].map(((seconds, agents)) => {
-      outcome("q", send("a", [with_patience(seconds, agents)])).rosters[0]
-    })
-
-    expect rosters.map(roster => (roster.verdict, roster.days))
-      == [(:above, 387), (:below, 545), (:above, 112)]
-    expect rosters[0].on_time?.share == 0.8153
-  })
-}
 
 test "clients that run several comparisons at once get what each gives alone" with scenarios {
   // Both clients use the same ids, for different comparisons.

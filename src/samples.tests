@@ -81,8 +81,12 @@ pub fn counted_desk(
 }
 
 // A steady headcount, for 60 calls of five minutes in each quarter of an hour.
-pub fn quarter_hours(agents: AgentCount, intervals: Size = 32) -> Comparison {
+pub fn quarter_hours(
+  agents: AgentCount,
+  intervals: Size = 32,
+  patience_seconds: F64 = 120.0,
+) -> Comparison {
   calls = List.filled<ExpectedCalls>(intervals, 60.0)
-  demand = Demand { skill: "tech", calls, handle_seconds: 300.0, patience_seconds: 120.0 }
+  demand = Demand { skill: "tech", calls, handle_seconds: 300.0, patience_seconds }
   counted_desk(15, demand, List.filled<AgentCount>(intervals, agents))
 }

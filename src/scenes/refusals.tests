@@ -2,7 +2,7 @@
 import server/scenarios
 import /src/forecast { Demand, ExpectedCalls, Forecast }
 import /src/plan { Comparison, Headcount, PeriodMinutes, Roster, SkillTarget }
-import /src/samples { all_morning, clerks, help_desk, morning, morning_with_roster }
+import /src/samples { all_morning, clerks, help_desk, morning, morning_with_roster, quarter_hours }
 import ./client {
   compare, expect_invalid, periods_of, ping, pong, rewritten, run, send, skills_of, with_server,
 }
@@ -33,6 +33,15 @@ test "a mistake in a comparison is explained" {
 test "a request that repeats a field is refused by its id" {
   field = each(`"seed":1`, `"agents":3`, `"type":"compare"`)
   with_server(() => expect_invalid(rewritten(help_desk([3]), field, "{field},{field}"), "twice"))
+}
+
+// Patience
+
+test "a patience of 0 is refused, with what to write instead" {
+  zero = each("0", "0.0", "-0.0", "0e5")
+  request = rewritten(quarter_hours(19), `"patience_seconds":120`, `"patience_seconds":` + zero)
+  advice = "use 86400 for callers who never hang up, or 0.001 for those who never wait"
+  with_server(() => expect_invalid(request, advice))
 }
 
 // Skill targets
