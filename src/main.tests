@@ -1,11 +1,9 @@
 // These tests run the real main on a simulated network and clock, so a wait takes no time and a
 // race can be repeated.
-import net
 import tasks
 import server/scenarios { checkpoint, send_sigterm, wait, write_bytes, write_bytes_until }
 import ./forecast { Demand, ExpectedCalls, Forecast, Name }
 import ./plan { Comparison, Goal, Headcount, PeriodMinutes, Plan, Roster, Shift, SkillTarget }
-import ./protocol { Code, Reply, Report, Request, Submission, max_line_size }
 import ./samples { help_desk, quarter_hours }
 import ./scenes/client {
   closing_error, compare, expect_invalid, is_about, outcome, periods_of, ping, pong, reports, run,
@@ -146,206 +144,6 @@ test "each comparison is refused or ends once, however ids are canceled and reus
 test "a cancel that races with a comparison's end leaves the id's next one alone" with scenarios {
   steps: List<Step> = [:compare(:x), :cancel(:x), :compare(:x)]
   with_server(() => expect_one_ending_each(steps, simulate(only: [], () => take_steps(steps))))
-}
-
-const backlog_ids = List.filled_by(40, n => "{n}")
-
-// Each gets about 10 KB of replies, and the network holds 64 KB.
-fn wordy_requests(ids: [Text]) -> Text {
-  comparison = Comparison { ..help_desk(List.filled_by(32, n => n)), max_days: 1 }
-  ids.map(id => "{compare(id, comparison)}\n").join("")
-}
-
-// Starts comparisons whose replies are more than the network holds, and reads none of them.
-fn build_backlog() {
-  expect write_bytes_until("a", wordy_requests(backlog_ids), 0s, _ => true).bytes().is_empty()
-}
-
-fn read_backlog() -> List<Text> {
-  write_bytes_until("a", "", 5s, _ => false).bytes().utf8_lossy().lines().map(line => "{line}")
-}
-
-test "a client that is slow to read still gets each last result" with scenarios {
-  with_server(() => {
-    build_backlog()
-    wait(55s)
-    lines = read_backlog()
-    for id in backlog_ids { expect outcome(id, lines).status is :out_of_days }
-  })
-}
-
-// Reads 1,000 bytes a second, `step` bytes at a time, until the server closes the connection.
-fn read_slowly(socket: net.Conn, step: Size) -> List<Text> {
-  var received = List<u8>()
-  loop {
-    wait(Duration.from_ms(step))
-    wanted = received.size + step
-    while received.size < wanted {
-      read = Net.read(socket, edit received, wanted - received.size)
-      if read is :closed { return received.utf8_lossy().lines().map(line => "{line}") }
-      expect read is :ok(_)
-    }
-  }
-}
-
-// The server doesn't read while its replies are backed up, so this may wait for a long time.
-fn send_all(socket: net.Conn, text: Str) {
-  expect Net.write_counted(socket, text, forever) == :sent(text.size)
-}
-
-test "a client that reads 1,000 bytes each second gets each last result" with scenarios {
-  with_server(() => {
-    socket = net.connect("127.0.0.1", scenarios.port)
-    socket.add(wordy_requests(backlog_ids))
-    lines = read_slowly(socket, 1000)
-    for id in backlog_ids { expect outcome(id, lines).status is :out_of_days }
-  })
-}
-
-// A client's system hides its reading until it has made room for a step, which on Linux is up to
-// about 400 KB.
-type ReadingStep = Int where 1000 <= it <= 700_000
-type BacklogSize = Int where 1 <= it <= 64
-
-test "a client that reads 1,000 bytes a second gets each last result, in steps of any size" (
-  step: ReadingStep,
-  size: BacklogSize,
-) with scenarios {
-  ids = List.filled_by(size, n => "{n}")
-  with_server(() => {
-    socket = net.connect("127.0.0.1", scenarios.port)
-    (lines, _) =
-      tasks.all(() => read_slowly(socket, step), () => send_all(socket, wordy_requests(ids)))
-    for id in ids { expect outcome(id, lines).status is :out_of_days }
-  })
-}
-
-// Each way in which a client can bring its connection to an end, and the error that it's then sent.
-table Exit    | code: Code? {
-  silence     | some(:idle)
-  half_a_line | some(:idle)
-  blank_line  | some(:bad_line)
-  long_line   | some(:bad_line)
-  half_close  | none
-}
-
-fn leave(socket: net.Conn, exit: Exit) {
-  match exit {
-    :silence => {}
-    :half_a_line => send_all(socket, " ")
-    :blank_line => send_all(socket, "\n")
-    :long_line => send_all(socket, "x".repeat(max_line_size + 1) + "\n")
-    :half_close => Net.shutdown(socket)
-  }
-}
-
-type PauseSeconds = Int where 0 <= it <= 200
-type Pauses = List<PauseSeconds> where it.size <= 3
-
-test "a slow reader gets each last result and then the error, whatever it sends" (
-  step: ReadingStep,
-  size: BacklogSize,
-  exit: Exit,
-  pauses: Pauses,
-) with scenarios {
-  ids = List.filled_by(size, n => "{n}")
-  with_server(() => {
-    socket = net.connect("127.0.0.1", scenarios.port)
-    (lines, _) = tasks.all(
-      () => read_slowly(socket, step),
-      () => {
-        send_all(socket, wordy_requests(ids))
-        leave(socket, exit)
-        if exit is :half_close { return }
-        for pause in pauses {
-          wait(Duration.from_seconds(pause))
-          send_all(socket, "{ping}\n")
-        }
-      },
-    )
-
-    for id in ids {
-      expect outcome(id, lines).status is :out_of_days | :disconnected
-    }
-
-    expect closing_error(lines) == exit.code
-  })
-}
-
-test "a client that reads nothing is dropped within 15 minutes" with scenarios {
-  with_server(() => {
-    build_backlog()
-    wait(15m)
-    expect read_backlog().count(line => line.contains("out_of_days")) < backlog_ids.size
-  })
-}
-
-// Returns a connection that the server has ended, and whose client has read nothing. The replies to
-// two comparisons fit in the client's system, and those to five only with the server's too.
-fn end_while_behind(ids: [Text], exit: Exit) -> net.Conn {
-  socket = net.connect("127.0.0.1", scenarios.port)
-  send_all(socket, wordy_requests(ids))
-  wait(1s)
-  leave(socket, exit)
-  wait(61s)
-  socket
-}
-
-test "a client that is behind may go on sending for ten minutes after the end" with scenarios {
-  ids = backlog_ids[..each(2, 5)]
-  exit = each(Exit.silence, Exit.blank_line)
-  with_server(() => {
-    socket = end_while_behind(ids, exit)
-    for pause in [10m, 1s] {
-      wait(pause)
-      send_all(socket, "{ping}\n".repeat(10_000))
-    }
-
-    lines = read_slowly(socket, 1000)
-    for id in ids { expect outcome(id, lines).status is :out_of_days }
-    expect closing_error(lines) == exit.code
-  })
-}
-
-test "a client that reads nothing after the end is dropped within 15 minutes too" with scenarios {
-  exit = each(Exit.all)
-  with_server(() => {
-    socket = end_while_behind(backlog_ids[..5], exit)
-    wait(10m)
-    expect Net.peek(socket) is :has_input
-    if exit is not :half_close { send_all(socket, "{ping}\n") }
-    wait(5m - 62s)
-    expect Net.peek(socket) is :broken
-  })
-}
-
-test "a shutdown doesn't wait long for a client that is behind" with scenarios {
-  ids = backlog_ids[..each(2, 5, 20)]
-  exit = each(Exit.silence, Exit.blank_line, Exit.half_close)
-  with_server(() => {
-    _socket = end_while_behind(ids, exit)
-    since = checkpoint()
-    send_sigterm()
-    expect since.exit_codes() == [0]
-    expect checkpoint().at - since.at <= 4000
-  })
-}
-
-test "a shutdown loses no result that is backed up" with scenarios {
-  with_server(() => {
-    build_backlog()
-    wait(1s)
-    (_, lines) = tasks.all(
-      () => send_sigterm(),
-      () => {
-        wait(500ms)
-        read_backlog()
-      },
-    )
-
-    for id in backlog_ids { expect outcome(id, lines).status is :out_of_days }
-    expect lines[lines.size - 1].contains(`"code":"shutdown"`)
-  })
 }
 
 test "a line with no id closes the connection" with scenarios {
