@@ -90,3 +90,18 @@ pub fn quarter_hours(
   demand = Demand { skill: "tech", calls, handle_seconds: 300.0, patience_seconds }
   counted_desk(15, demand, List.filled<AgentCount>(intervals, agents))
 }
+
+// Nobody calls, so there's never a verdict.
+pub fn endless() -> Comparison {
+  comparison = help_desk([1])
+  demand = Demand {
+    ..comparison.forecast.demand[0],
+    calls: List.filled<ExpectedCalls>(1440, 1e-15),
+  }
+
+  Comparison {
+    ..comparison,
+    forecast: Forecast { interval_minutes: 1, demand: [demand] },
+    max_days: 100_000,
+  }
+}

@@ -23,6 +23,8 @@ pub fn compare(id: Str, take comparison: Comparison) -> Text {
   json.encode(Request.compare(Submission { id, comparison: format.Flat(comparison) }))
 }
 
+pub fn cancel(id: Str) -> Text { json.encode(Request.cancel(Reference { id })) }
+
 // Requests are built as typed values. This is for what those can't hold, such as a number that's
 // out of range or a repeated field: it changes that part of the request's JSON.
 pub fn rewritten(comparison: Comparison, part: Str, replacement: Str) -> Text {
