@@ -2,7 +2,8 @@
 // a wait takes no time and a race can be repeated.
 import format
 import json
-import server/scenarios { write_bytes }
+import net
+import server/scenarios { wait, write_bytes }
 import /src/main
 import /src/plan { Comparison }
 import /src/protocol { Code, Reference, Reply, Report, Request, Submission }
@@ -42,13 +43,27 @@ pub fn send(connection: Str, lines: [Text]) -> List<Text> {
 
 pub fn run(comparison: Comparison) -> Report { outcome("q", send("a", [compare("q", comparison)])) }
 
-// The request gets one error, with its own id and this reason, and the connection carries on.
-pub fn expect_invalid(request: Text, reason: Str) {
-  Reference { id } = json.decode<Reference>(request)
-  lines = send("a", [request, ping])
-  expect lines[0].starts_with(`{"type":"error","id":"` + id + `","code":"invalid",`)
-  expect json.decode<Reply>(lines[0]) is :error(problem) and problem.message.contains(reason)
-  expect lines[1..] == [pong]
+// Using a bare socket, which reads only when a test says so
+
+pub fn connect() -> net.Conn { net.connect("127.0.0.1", scenarios.port) }
+
+// The server doesn't read while its replies are backed up, so this may wait for a long time.
+pub fn send_all(socket: net.Conn, text: Str) {
+  expect Net.write_counted(socket, text, forever) == :sent(text.size)
+}
+
+// Reads `step` bytes after each pause, until the server closes the connection.
+pub fn read_to_end(socket: net.Conn, step: Size = 64 << 10, pause: Duration = 0s) -> List<Text> {
+  var received = List<u8>()
+  loop {
+    wait(pause)
+    wanted = received.size + step
+    while received.size < wanted {
+      read = Net.read(socket, edit received, wanted - received.size)
+      if read is :closed { return lines_of(received) }
+      expect read is :ok(_)
+    }
+  }
 }
 
 // Reading replies

@@ -1,8 +1,11 @@
 // How lines are read, and which lines and silences end a connection.
 import json
 import server/scenarios { wait, write_bytes }
-import /src/samples { endless }
-import ./client { closing_error, compare, outcome, ping, pong, send, with_server }
+import /src/samples { endless, morning }
+import ./client {
+  closing_error, compare, connect, outcome, ping, pong, read_to_end, reports, send, send_all,
+  with_server,
+}
 
 with scenarios
 
@@ -15,6 +18,40 @@ fn expect_bad_line(line: Str) {
   expect reply.bytes().starts_with(`{"type":"error","code":"bad_line",`)
   expect not reply.bytes().contains("pong")
   expect reply.is_closed()
+}
+
+test "a line may end with a carriage return" {
+  with_server(() => { expect send("a", ["{ping}\r"]) == [pong] })
+}
+
+test "a line may have 1 MiB, and no more" {
+  with_server(() => {
+    expect send("a", [ping.pad_end(1_048_576)]) == [pong]
+    expect_bad_line(ping.pad_end(1_048_577))
+  })
+}
+
+test "a client that stops sending gets its results, but no answer to an unfinished line" {
+  with_server(() => {
+    socket = connect()
+    send_all(socket, "{compare("q", morning())}\n{ping}")
+    Net.shutdown(socket)
+
+    lines = read_to_end(socket)
+    last = outcome("q", lines)
+    expect last.status is :settled and last.days == 318
+    expect reports("q", lines).size == lines.size
+  })
+}
+
+test "a connection that begins as HTTP gets no reply, and later that's a bad line" {
+  with_server(() => {
+    reply = write_bytes("browser", "GET / HTTP/1.1" + each("\n", "\r\n"), 1s)
+    expect reply.bytes().is_empty() and reply.is_closed()
+
+    expect send("a", [ping]) == [pong]
+    expect_bad_line("GET / HTTP/1.1")
+  })
 }
 
 test "a line with no id closes the connection" {

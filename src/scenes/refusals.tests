@@ -1,13 +1,29 @@
 // Requests that are refused as `invalid`, and the limits that they're over.
+import json
 import server/scenarios
 import /src/forecast { Demand, ExpectedCalls, Forecast }
 import /src/plan { Comparison, Headcount, PeriodMinutes, Roster, SkillTarget }
-import /src/samples { all_morning, clerks, help_desk, morning, morning_with_roster, quarter_hours }
-import ./client {
-  compare, expect_invalid, periods_of, ping, pong, rewritten, run, send, skills_of, with_server,
+import /src/protocol { Reply }
+import /src/samples {
+  all_morning, clerks, first_shift, help_desk, morning, morning_with_roster, quarter_hours,
 }
+import ./client { compare, periods_of, ping, pong, rewritten, run, send, skills_of, with_server }
 
 with scenarios
+
+// Returns the message that refuses the request "q", after checking that it's the only reply, and
+// that the connection carries on.
+fn refusal_of(request: Text) -> Text {
+  lines = send("a", [request, ping])
+  expect lines[0].starts_with(`{"type":"error","id":"q","code":"invalid",`)
+  expect lines[1..] == [pong]
+  :error(problem) = json.decode<Reply>(lines[0]) else panic("it starts as an error does")
+  problem.message
+}
+
+fn expect_invalid(request: Text, reason: Str) { expect refusal_of(request).contains(reason) }
+
+// Any part of a request
 
 test "a bad request is refused by its id, and the connection carries on" {
   with_server(() => {
@@ -35,6 +51,58 @@ test "a request that repeats a field is refused by its id" {
   with_server(() => expect_invalid(rewritten(help_desk([3]), field, "{field},{field}"), "twice"))
 }
 
+test "of several mistakes, the first is explained, and mending it brings the next" {
+  var comparison = morning()
+  comparison.teams.push(comparison.teams[0])
+  comparison.rosters[2].name = "lean"
+  comparison.teams[1].skills.push("sales")
+  first_shift(edit comparison).end_minute = 241
+  comparison.rosters[0].headcounts = [clerks([1])]
+  comparison.skill_targets = [SkillTarget { skill: "legal", share: 0.8, within_seconds: 20 }]
+  with_server(() => {
+    expect refusal_of(compare("q", comparison)) == "team clerks is listed twice"
+
+    comparison.teams.truncate(2)
+    expect refusal_of(compare("q", comparison)) == "roster lean is listed twice"
+
+    comparison.rosters[2].name = "generous"
+    expect refusal_of(compare("q", comparison)) == "team seniors: skill sales isn't in the forecast"
+
+    comparison.teams[1].skills.truncate(2)
+    expect refusal_of(compare("q", comparison))
+      == "roster lean: a shift ends after the lines close, at minute 240"
+
+    first_shift(edit comparison).end_minute = 240
+    expect refusal_of(compare("q", comparison))
+      == "roster lean: headcounts: team clerks needs one number for each interval, "
+        + "which is 4, and has 1"
+
+    comparison.rosters[0].headcounts = none
+    expect refusal_of(compare("q", comparison))
+      == "skill_targets: skill legal isn't in the forecast"
+
+    comparison.skill_targets = none
+    expect run(comparison) == run(morning())
+  })
+}
+
+// The target
+
+test "a target may allow a wait of a day, and no longer" {
+  var comparison = morning()
+  comparison.target.within_seconds = 86_400
+  too_long = rewritten(comparison, `"within_seconds":86400`, `"within_seconds":86401`)
+  with_server(() => {
+    report = run(comparison)
+    expect report.status is :out_of_days
+    expect report.rosters.map(roster => (roster.verdict, roster.days))
+      == [(:too_close, 2000), (:above, 55), (:above, 44)]
+    expect (report.rosters[0].calls.on_time, report.rosters[0].calls.offered) == (779_968, 969_803)
+    expect report.rosters.all(roster => roster.calls.on_time == roster.calls.answered)
+    expect_invalid(too_long, "target.within_seconds")
+  })
+}
+
 // Patience
 
 test "a patience of 0 is refused, with what to write instead" {
@@ -42,6 +110,27 @@ test "a patience of 0 is refused, with what to write instead" {
   request = rewritten(quarter_hours(19), `"patience_seconds":120`, `"patience_seconds":` + zero)
   advice = "use 86400 for callers who never hang up, or 0.001 for those who never wait"
   with_server(() => expect_invalid(request, advice))
+}
+
+test "a skill with no calls changes no result, but can't have a patience of 0 either" {
+  legal = Demand {
+    skill: "legal",
+    calls: [0.0, 0.0, 0.0, 0.0],
+    handle_seconds: 60.0,
+    patience_seconds: 60.0,
+  }
+
+  var comparison = morning()
+  comparison.forecast = Forecast {
+    ..comparison.forecast,
+    demand: comparison.forecast.demand + [legal],
+  }
+
+  impatient = rewritten(comparison, `"patience_seconds":60`, `"patience_seconds":0`)
+  with_server(() => {
+    expect run(comparison) == run(morning())
+    expect_invalid(impatient, "forecast.demand[2].patience_seconds")
+  })
 }
 
 // Skill targets

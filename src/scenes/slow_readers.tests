@@ -5,13 +5,11 @@ import server/scenarios { checkpoint, send_sigterm, wait }
 import /src/plan { Comparison }
 import /src/protocol { Code, max_line_size }
 import /src/samples { help_desk }
-import ./client { closing_error, compare, lines_of, outcome, ping, with_server }
+import ./client {
+  closing_error, compare, connect, outcome, ping, read_to_end, send_all, with_server,
+}
 
 with scenarios
-
-// The slow client, which has a socket of its own so that it reads only when a test says so
-
-fn connect() -> net.Conn { net.connect("127.0.0.1", scenarios.port) }
 
 fn numbered_ids(count: Size) -> List<Text> { List.filled_by(count, n => "{n}") }
 
@@ -21,11 +19,6 @@ fn wordy_requests(ids: [Text]) -> Text {
   ids.map(id => "{compare(id, comparison)}\n").join("")
 }
 
-// The server doesn't read while its replies are backed up, so this may wait for a long time.
-fn send_all(socket: net.Conn, text: Str) {
-  expect Net.write_counted(socket, text, forever) == :sent(text.size)
-}
-
 // Returns a connection that has started these comparisons, and read nothing.
 fn fall_behind(ids: [Text]) -> net.Conn {
   socket = connect()
@@ -33,20 +26,6 @@ fn fall_behind(ids: [Text]) -> net.Conn {
   send_all(socket, wordy_requests(ids))
   expect Clock.monotonic() - start < 1s  // The tests count their waits from here.
   socket
-}
-
-// Reads `step` bytes after each pause, until the server closes the connection.
-fn read_to_end(socket: net.Conn, step: Size = 64 << 10, pause: Duration = 0s) -> List<Text> {
-  var received = List<u8>()
-  loop {
-    wait(pause)
-    wanted = received.size + step
-    while received.size < wanted {
-      read = Net.read(socket, edit received, wanted - received.size)
-      if read is :closed { return lines_of(received) }
-      expect read is :ok(_)
-    }
-  }
 }
 
 // Reads 1,000 bytes a second.
