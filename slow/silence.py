@@ -9,10 +9,12 @@ import sys
 import time
 
 sys.path.insert(0, str(pathlib.Path(__file__).resolve().parent.parent / "test"))
-from support.harness import ENDLESS, Client, help_desk, server
+from support.client import Client
+from support.samples import ENDLESS, help_desk
+from support.server import server
 
 # Its target takes tens of thousands of busy days to clear.
-LONG = {**help_desk([170] * 1440, [2000]), "target": {"share": 0.9998, "within_seconds": 20}}
+LONG = help_desk([170] * 1440, [2000], share=0.9998, max_days=100_000)
 
 
 def seconds_to_run(client, days):
@@ -34,7 +36,7 @@ with server():
 
     stalled = Client()
     for n in range(8):
-        stalled.send("compare", str(n), **LONG, max_days=100_000)
+        stalled.send("compare", str(n), **LONG)
     stalled.socket.sendall(b"{")
     for _ in range(8):
         assert stalled.next_ending().get("status") == "disconnected"

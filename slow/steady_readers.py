@@ -10,13 +10,24 @@ import time
 from concurrent.futures import ThreadPoolExecutor
 
 sys.path.insert(0, str(pathlib.Path(__file__).resolve().parent.parent / "test"))
-from support.harness import Client, morning, quarter_hours, server
+from support.client import Client
+from support.samples import comparison, headcount_roster, morning
+from support.server import server
+
+# It streams its progress for about two minutes.
+LARGE_DESK = comparison(
+    [2000] * 48,
+    [headcount_roster(str(n), [n] * 48) for n in range(700, 732)],
+    interval_minutes=15,
+    handle_seconds=300,
+    share=0.99,
+)
 
 
 def read_a_line_each_second():
     client, endings = Client(), []
     for n in range(64):
-        client.send("compare", str(n), **morning())
+        client.send("compare", str(n), **morning(period_minutes=30))
     while len(endings) < 64:
         if (reply := client.receive())["status"] != "running":
             endings.append((int(reply["id"]), reply["status"]))
@@ -27,7 +38,7 @@ def read_a_line_each_second():
 def save_each_result_and_ping():
     client, endings = Client(receive_buffer=65_536), []
     for n in range(40):
-        client.send("compare", str(n), **morning())
+        client.send("compare", str(n), **morning(period_minutes=30))
     threading.Timer(70, client.send, ["ping", "p"]).start()
     while (reply := client.next_ending())["type"] == "result":
         endings.append((int(reply["id"]), reply["status"]))
@@ -38,7 +49,7 @@ def save_each_result_and_ping():
 
 def watch_progress(slow_lines):
     client = Client()
-    client.send("compare", "desk", **quarter_hours([2000] * 48, range(700, 732), share=0.99))
+    client.send("compare", "desk", **LARGE_DESK)
     for _ in range(slow_lines):
         if (reply := client.receive())["status"] != "running":
             return reply

@@ -11,12 +11,14 @@ import sys
 import time
 
 sys.path.insert(0, str(pathlib.Path(__file__).resolve().parent.parent / "test"))
-from support.harness import ENDLESS, Client, becomes_idle, morning, server
+from support.client import Client
+from support.samples import ENDLESS, morning
+from support.server import becomes_idle, server
 
 with server() as process:
     late, client = Client(), Client()
     for n in range(30):
-        late.send("compare", str(n), **morning())
+        late.send("compare", str(n), **morning(period_minutes=30))
     late.socket.shutdown(socket.SHUT_WR)
     for n in range(64):
         client.send("compare", str(n), **ENDLESS)

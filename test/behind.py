@@ -3,7 +3,9 @@
 import time
 from concurrent.futures import ThreadPoolExecutor
 
-from support.harness import DETAILED, ENDLESS, Client, server
+from support.client import Client
+from support.samples import DETAILED, ENDLESS
+from support.server import server
 
 # With no pause, the replies fit in the systems' buffers, however fast the machine is.
 for count, pause in [(8, 0.5), (20, 0)]:

@@ -1,24 +1,32 @@
 #!/usr/bin/env python3
 """Rosters that have their verdict cost little, however long a close one goes on."""
-from support.harness import Client, processor_ticks, server
+from support.client import Client
+from support.samples import comparison, headcount_roster, names, skill_targets
+from support.server import processor_ticks, server
 
-NAMES = [str(n) for n in range(64)]
-DEMAND = {"calls": [0.05], "handle_seconds": 60, "patience_seconds": 60}
-QUIET = {
-    "forecast": {"interval_minutes": 60, "demand": [{"skill": name, **DEMAND} for name in NAMES]},
-    "teams": [{"name": "desk", "skills": NAMES}],
-    "target": {"share": 0.8, "within_seconds": 20},
-    "skill_targets": [{"skill": name, "share": 0.9999, "within_seconds": 20} for name in NAMES],
-    "max_days": 100_000,
-}
-CLOSE = {"name": "close", "headcounts": [{"team": "desk", "agents": [50]}]}
-EMPTY = [{"name": name, "headcounts": []} for name in NAMES[:31]]
+CLOSE = headcount_roster("close", [50])
+EMPTY = [{"name": name, "headcounts": []} for name in names(31)]
+
+
+def quiet_hour(rosters):
+    """Each of 64 rare skills has a target that can't be cleared."""
+    skills = names(64)
+    return comparison(
+        [0.05],
+        rosters,
+        skills,
+        interval_minutes=60,
+        handle_seconds=60,
+        patience_seconds=60,
+        skill_targets=skill_targets(skills, share=0.9999, within_seconds=20),
+        max_days=100_000,
+    )
 
 
 def run(process, rosters):
     """Returns the standings, and the processor time, which other scripts sway less than a clock."""
     client, before = Client(), processor_ticks(process)
-    client.send("compare", "quiet", **QUIET, rosters=rosters)
+    client.send("compare", "quiet", **quiet_hour(rosters))
     last = client.next_ending()
     assert last["status"] == "out_of_days"
     return {roster["name"]: roster for roster in last["rosters"]}, processor_ticks(process) - before

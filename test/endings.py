@@ -4,8 +4,9 @@ import collections
 import socket
 import time
 
-from support.harness import DETAILED, ENDLESS, QUICK, Client, server
-from support.harness import becomes_idle, count_periods, help_desk
+from support.client import Client, count_periods
+from support.samples import DETAILED, ENDLESS, QUICK, help_desk
+from support.server import becomes_idle, server
 
 with server() as process:
     # A quick comparison overtakes a long one, and only its own connection can cancel that.

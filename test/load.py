@@ -2,8 +2,17 @@
 """Runs the largest comparison that the limits allow, and many comparisons at once."""
 import json
 
-from support.harness import ENDLESS, QUICK, Client, server
-from support.harness import count_periods, counted, detailed, help_desk, largest, most_numbers
+from support.client import Client, count_periods
+from support.samples import ENDLESS, QUICK, detailed, headcount_roster, help_desk, largest
+from support.samples import most_numbers, names, skill_targets
+from support.server import server
+
+
+def counted(comparison, rosters, teams, agents):
+    """Replaces the rosters with some that give this headcount to each of the first teams."""
+    staffed = [team["name"] for team in comparison["teams"][:teams]]
+    return {**comparison, "rosters": [headcount_roster(n, agents, staffed) for n in names(rosters)]}
+
 
 with server():
     client = Client()
@@ -14,7 +23,7 @@ with server():
     assert abs(result["rosters"][0]["calls"]["offered"] - 250_000) < 2000
 
     # With a target for every skill and the most periods, the same callers get the same service.
-    targets = [{"skill": str(n), "share": 0.5, "within_seconds": 600} for n in range(64)]
+    targets = skill_targets(names(64), share=0.5, within_seconds=600)
     client.send(
         "compare", "by skill", **largest(), max_days=1, skill_targets=targets, period_minutes=360
     )

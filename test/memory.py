@@ -5,8 +5,9 @@ import socket
 import time
 from concurrent.futures import ThreadPoolExecutor
 
-from support.harness import DETAILED, Client, server
-from support.harness import detailed, encode, help_desk, largest, most_numbers
+from support.client import Client, encode
+from support.samples import DETAILED, NO_CALLS, detailed, help_desk, largest, most_numbers
+from support.server import server
 
 
 def ping(client):
@@ -50,13 +51,11 @@ def overload(memory, comparisons, unread_seconds=0):
 
 # Each takes its memory at a different stage: while it waits, while it runs, or while it's read.
 LARGE_PLAN = largest()
-BUSY_DAY = help_desk([170] * 1440, range(2000, 2032))
-BUSY_DAY["target"]["share"] = 0.99
+BUSY_DAY = help_desk([170] * 1440, range(2000, 2032), share=0.99)
 LONG_LIST = {**BUSY_DAY, "teams": [{"name": "desk", "skills": ["a"] * 250_000}]}
 
-# A headcount's numbers make the largest plans. Nobody calls, so there's never a verdict.
-HEADCOUNTS = {**most_numbers(), "max_days": 100_000}
-HEADCOUNTS["forecast"]["demand"][0]["calls"] = [1e-15] * 1440
+# A headcount's numbers make the largest plans.
+HEADCOUNTS = most_numbers(NO_CALLS, max_days=100_000)
 
 for memory, comparisons, expected in [
     ("128M", [LARGE_PLAN] * 4, {"shutdown", "busy"}),
@@ -72,9 +71,7 @@ for memory, comparisons, expected in [
     assert set(counts) == expected, (memory, counts)
 
 # Large reports pile up behind a client that has stopped reading, while the busiest days are run.
-BUSY_SKILLS = detailed(skills=64, rosters=32, periods=4)
-for line in BUSY_SKILLS["forecast"]["demand"]:
-    line.update(calls=[975] * 4, handle_seconds=0)
+BUSY_SKILLS = detailed(skills=64, rosters=32, periods=4, calls_per_minute=975, handle_seconds=0)
 counts = overload("128M", [BUSY_SKILLS], unread_seconds=20)
 assert set(counts) == {"shutdown", "busy"}, counts
 

@@ -4,7 +4,9 @@ import contextlib
 import threading
 import time
 
-from support.harness import ENDLESS, Client, encode, server
+from support.client import Client, encode
+from support.samples import ENDLESS
+from support.server import server
 
 
 def send_pings(client):
