@@ -3,120 +3,122 @@
 import collections
 import socket
 import time
+import unittest
 
 from support.client import Client, count_periods
 from support.samples import DETAILED, ENDLESS, QUICK, help_desk
 from support.server import becomes_idle, server
 
-with server() as process:
-    # A quick comparison overtakes a long one, and only its own connection can cancel that.
-    client, stranger = Client(), Client()
-    client.send("compare", "long", **ENDLESS)
-    client.wait_for_progress()
-    client.send("compare", "quick", **QUICK)
-    quick = client.next_ending()
-    assert (quick["id"], quick["status"]) == ("quick", "settled"), quick
-    client.send("compare", "long", **QUICK)
-    assert client.next_ending()["code"] == "id_in_use"
-    stranger.send("cancel", "long")
-    assert stranger.receive()["code"] == "not_running"
+
+def cancel(client):
     client.send("cancel", "long")
-    canceled = client.next_ending()
-    assert canceled["status"] == "canceled" and canceled["days"] > 0, canceled
 
-    # A client that closes its sending side still gets its results.
-    client.send("compare", "quick", **QUICK)
-    client.socket.shutdown(socket.SHUT_WR)
-    assert client.next_ending() == quick
-    assert client.lines.read() == b""
 
-    # A line that closes the connection leaves its comparisons their results so far.
-    for line in [b"not a request", b"x" * (2 << 20)]:
-        client = Client()
-        client.send("compare", "long", **ENDLESS)
-        client.wait_for_progress()
-        client.socket.sendall(line + b"\n")
-        last = client.next_ending()
-        assert last.get("status") == "disconnected" and last["days"] > 0, last
-        assert client.receive()["code"] == "bad_line"
-        client.close()
+def send_bad_line(client):
+    client.socket.sendall(b"not a request\n")
 
-    # A shutdown sends the results so far, whether or not the client can still send.
-    clients = [Client(), Client()]
-    for client in clients:
-        client.send("compare", "long", **ENDLESS)
-    clients[1].socket.shutdown(socket.SHUT_WR)
-    for client in clients:
-        client.wait_for_progress()
-    process.terminate()
-    for client in clients:
-        last = client.next_ending()
-        assert last.get("status") == "shutdown" and last["days"] > 0, last
-        assert client.receive()["code"] == "shutdown"
-    process.wait(timeout=10)
 
-# However a comparison is ended, its one last result has its periods. The client adds them up.
-with server() as process:
-    for status, end in [
-        ("canceled", lambda client: client.send("cancel", "long")),
-        ("disconnected", lambda client: client.socket.sendall(b"not a request\n")),
-        ("shutdown", lambda client: process.terminate()),
-    ]:
-        client = Client()
-        client.send("compare", "long", **DETAILED)
-        client.wait_for_progress()
-        end(client)
-        last = client.next_ending()
-        assert last["status"] == status and last["days"] > 0 and count_periods(last) == 10_000
-        client.socket.shutdown(socket.SHUT_WR)
-        assert b'"result"' not in client.lines.read()
-        client.close()
-    process.wait(timeout=10)
+class Endings(unittest.TestCase):
+    @classmethod
+    def setUpClass(cls):
+        with server():
+            cls.quick_result = Client().run(QUICK)
+        assert cls.quick_result["status"] == "settled"
 
-# A comparison that runs out of memory says so, and its connection carries on.
-with server(STET_MEMORY="16M"):
-    client = Client()
-    client.send("compare", "huge", **help_desk([170] * 1440, [1000]))
-    assert client.next_ending()["status"] == "failed"
-    client.send("compare", "quick", **QUICK)
-    assert client.next_ending() == quick
+    def test_a_quick_comparison_overtakes_a_long_one_that_only_its_client_can_cancel(self):
+        with server():
+            client, stranger = Client(), Client()
+            client.start_long(ENDLESS)
+            assert client.run(QUICK) == self.quick_result
+            client.send("compare", "long", **QUICK)
+            assert client.next_ending()["code"] == "id_in_use"
 
-# A full connection's comparisons each end once, when cancels and a shutdown race with their work.
-with server() as process:
-    client = Client()
-    for n in range(64):
-        client.send("compare", str(n), **ENDLESS)
-    time.sleep(1)
-    for n in range(0, 64, 2):
-        client.send("cancel", str(n))
-    client.send("ping", "all read")
-    replies = []
-    while (reply := client.receive())["type"] != "pong":
-        replies.append(reply)
-    process.terminate()
-    while (reply := client.receive())["type"] == "result":
-        replies.append(reply)
-    assert reply["code"] == "shutdown" and client.lines.read() == b""
-    client.close()
-    process.wait(timeout=10)
+            cancel(stranger)
+            assert stranger.receive()["code"] == "not_running"
+            cancel(client)
+            canceled = client.next_ending()
+            assert canceled["status"] == "canceled" and canceled["days"] > 0, canceled
+            assert client.run(QUICK) == self.quick_result
 
-    statuses = collections.defaultdict(list)
-    for reply in replies:
-        statuses[reply["id"]].append(reply["status"])
-    for n in range(64):
-        *progress, last = statuses[str(n)]
-        assert set(progress) == {"running"}, (n, progress)
-        assert last == ("shutdown" if n % 2 else "canceled"), (n, last)
+    def test_a_client_that_closes_its_sending_side_still_gets_its_results(self):
+        with server():
+            client = Client()
+            client.send("compare", "q", **QUICK)
+            client.socket.shutdown(socket.SHUT_WR)
+            assert client.next_ending() == self.quick_result
+            assert client.lines.read() == b""
 
-# The work itself stops when its comparison is canceled, or its connection ends.
-with server() as process:
-    for leave in [
-        lambda client: client.send("cancel", "long"),
-        lambda client: client.socket.sendall(b"not a request\n"),
-        lambda client: client.close(),
-    ]:
-        client = Client()
-        client.send("compare", "long", **ENDLESS)
-        client.wait_for_progress()
-        leave(client)
-        assert becomes_idle(process)
+    def test_a_bad_line_leaves_a_comparison_its_results_so_far(self):
+        with server():
+            for line in [b"not a request", b"x" * (2 << 20)]:
+                with self.subTest(line_size=len(line)):
+                    client = Client()
+                    client.start_long(ENDLESS)
+                    client.socket.sendall(line + b"\n")
+                    last = client.next_ending()
+                    assert last.get("status") == "disconnected" and last["days"] > 0, last
+                    assert client.receive()["code"] == "bad_line"
+                    client.close()
+
+    def test_however_a_comparison_is_ended_its_one_last_result_has_its_periods(self):
+        with server() as process:
+            for status, end in [
+                ("canceled", cancel),
+                ("disconnected", send_bad_line),
+                ("shutdown", lambda client: process.terminate()),
+            ]:
+                with self.subTest(status):
+                    client = Client()
+                    client.start_long(DETAILED)
+                    end(client)
+                    last = client.next_ending()
+                    assert last["status"] == status and last["days"] > 0
+                    assert count_periods(last) == 10_000
+                    client.socket.shutdown(socket.SHUT_WR)
+                    assert b'"result"' not in client.lines.read()
+                    client.close()
+            process.wait(timeout=10)
+
+    def test_a_comparison_that_runs_out_of_memory_fails_and_its_connection_carries_on(self):
+        with server(STET_MEMORY="16M"):
+            client = Client()
+            assert client.run(help_desk([170] * 1440, [1000]))["status"] == "failed"
+            assert client.run(QUICK) == self.quick_result
+
+    def test_each_comparison_ends_once_when_cancels_and_a_shutdown_race_with_the_work(self):
+        with server() as process:
+            client = Client()
+            client.start_numbered(64, ENDLESS)
+            time.sleep(1)
+            for n in range(0, 64, 2):
+                client.send("cancel", str(n))
+            client.send("ping", "all read")
+            replies = []
+            while (reply := client.receive())["type"] != "pong":
+                replies.append(reply)
+            process.terminate()
+            while (reply := client.receive())["type"] == "result":
+                replies.append(reply)
+            assert reply["code"] == "shutdown" and client.lines.read() == b""
+            client.close()
+            process.wait(timeout=10)
+
+        statuses = collections.defaultdict(list)
+        for reply in replies:
+            statuses[reply["id"]].append(reply["status"])
+        for n in range(64):
+            *progress, last = statuses[str(n)]
+            assert set(progress) == {"running"}, (n, progress)
+            assert last == ("shutdown" if n % 2 else "canceled"), (n, last)
+
+    def test_the_work_stops_when_its_comparison_is_canceled_or_its_connection_ends(self):
+        with server() as process:
+            for leave in [cancel, send_bad_line, Client.close]:
+                with self.subTest(leave.__name__):
+                    client = Client()
+                    client.start_long(ENDLESS)
+                    leave(client)
+                    assert becomes_idle(process)
+
+
+unittest.main(warnings="ignore")

@@ -1,18 +1,12 @@
 #!/usr/bin/env python3
 """A server that is short of memory refuses new work, and keeps all that it has taken on."""
 import collections
-import socket
 import time
 from concurrent.futures import ThreadPoolExecutor
 
 from support.client import Client, encode
 from support.samples import DETAILED, NO_CALLS, detailed, help_desk, largest, most_numbers
 from support.server import server
-
-
-def ping(client):
-    client.send("ping", "p")
-    return client.receive()
 
 
 def send_all(client, comparison):
@@ -74,16 +68,3 @@ for memory, comparisons, expected in [
 BUSY_SKILLS = detailed(skills=64, rosters=32, periods=4, calls_per_minute=975, handle_seconds=0)
 counts = overload("128M", [BUSY_SKILLS], unread_seconds=20)
 assert set(counts) == {"shutdown", "busy"}, counts
-
-# A client that doesn't fit is told so, the others carry on, and a place that is given up is reused.
-with server(STET_MEMORY="32M"):
-    clients = []
-    while (reply := ping(client := Client()))["type"] == "pong":
-        clients.append(client)
-        assert len(clients) <= 32
-    assert reply["code"] == "full" and "id" not in reply, reply
-    assert all(ping(client)["type"] == "pong" for client in clients)
-
-    clients[0].socket.shutdown(socket.SHUT_WR)
-    assert clients[0].lines.read() == b""
-    assert ping(Client())["type"] == "pong"

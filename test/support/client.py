@@ -1,6 +1,7 @@
 """Talks to the server over a real socket, and checks that each result adds up."""
 import json
 import socket
+from collections import Counter
 
 from .server import PORT
 
@@ -22,6 +23,12 @@ def check_parts(roster, status):
             check_sum(skill["periods"], skill, skill["calls"])
 
 
+def check_numbered(results, count, status):
+    """Each id up to `count` has exactly one of the results, and it has this status."""
+    endings = [(result.get("id"), result.get("status")) for result in results]
+    assert Counter(endings) == Counter((str(n), status) for n in range(count)), endings
+
+
 def count_periods(result):
     return sum(len(skill["periods"]) for roster in result["rosters"] for skill in roster["skills"])
 
@@ -37,6 +44,28 @@ class Client:
 
     def send(self, type, id, **fields):
         self.socket.sendall(encode(type, id, **fields))
+
+    def start_numbered(self, count, comparison):
+        """Sends the comparison this many times, with ids that count from 0."""
+        line = encode("compare", "#", **comparison)  # A large one is slow to encode.
+        for n in range(count):
+            self.socket.sendall(line.replace(b"#", b"%d" % n, 1))
+
+    def start_long(self, comparison):
+        """Sends the comparison with the id `long`, and waits until it has run for some days."""
+        self.send("compare", "long", **comparison)
+        self.wait_for_progress()
+
+    def run(self, comparison):
+        """Sends the comparison, and returns its last result."""
+        self.send("compare", "q", **comparison)
+        last = self.next_ending()
+        assert (last["type"], last.get("id")) == ("result", "q"), last
+        return last
+
+    def ping(self):
+        self.send("ping", "p")
+        return self.receive()
 
     def receive(self):
         reply = json.loads(self.lines.readline())
@@ -57,6 +86,10 @@ class Client:
         while (reply := self.receive()).get("status") == "running":
             pass
         return reply
+
+    def expect_numbered(self, count, status):
+        """Reads the last result of each comparison that `start_numbered` sent."""
+        check_numbered([self.next_ending() for _ in range(count)], count, status)
 
     def close(self):
         self.lines.close()
