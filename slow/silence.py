@@ -1,12 +1,12 @@
 #!/usr/bin/env python3
-"""A client that has waited in silence for over a minute can still send its next request.
-One that stalls partway through a line is dropped, with its results so far.
+"""Clients that are silent for over a minute while their comparisons run.
 
 It takes about three minutes. Run it with the server's path in PROGRAM and a free port in PORT.
 """
 import pathlib
 import sys
 import time
+import unittest
 
 sys.path.insert(0, str(pathlib.Path(__file__).resolve().parent.parent / "test"))
 from support.client import Client
@@ -19,25 +19,27 @@ LONG = help_desk([170] * 1440, [2000], share=0.9998, max_days=100_000)
 
 def seconds_to_run(client, days):
     start = time.monotonic()
-    for n in range(64):
-        client.send("compare", str(n), **{**ENDLESS, "max_days": days})
-    for _ in range(64):
-        assert client.next_ending().get("status") == "out_of_days"
+    client.start_numbered(64, {**ENDLESS, "max_days": days})
+    client.expect_numbered(64, "out_of_days")
     return time.monotonic() - start
 
 
-with server():
-    client = Client()
-    days_per_second = 500 / seconds_to_run(client, 500)
-    assert seconds_to_run(client, int(90 * days_per_second)) > 60
-    time.sleep(2)
-    client.send("ping", "next")
-    assert client.receive() == {"type": "pong", "id": "next"}
+class Silence(unittest.TestCase):
+    def test_a_client_that_has_waited_for_its_results_can_still_send_a_request(self):
+        with server():
+            client = Client()
+            days_per_second = 500 / seconds_to_run(client, 500)
+            assert seconds_to_run(client, int(90 * days_per_second)) > 60
+            time.sleep(2)
+            assert client.ping() == {"type": "pong", "id": "p"}
 
-    stalled = Client()
-    for n in range(8):
-        stalled.send("compare", str(n), **LONG)
-    stalled.socket.sendall(b"{")
-    for _ in range(8):
-        assert stalled.next_ending().get("status") == "disconnected"
-    assert stalled.receive()["code"] == "idle"
+    def test_a_client_that_stalls_in_a_line_is_dropped_with_its_results_so_far(self):
+        with server():
+            client = Client()
+            client.start_numbered(8, LONG)
+            client.socket.sendall(b"{")
+            client.expect_numbered(8, "disconnected")
+            assert client.receive()["code"] == "idle"
+
+
+unittest.main(warnings="ignore")

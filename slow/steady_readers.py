@@ -7,10 +7,11 @@ import pathlib
 import sys
 import threading
 import time
+import unittest
 from concurrent.futures import ThreadPoolExecutor
 
 sys.path.insert(0, str(pathlib.Path(__file__).resolve().parent.parent / "test"))
-from support.client import Client
+from support.client import Client, check_numbered
 from support.samples import comparison, headcount_roster, morning
 from support.server import server
 
@@ -25,25 +26,23 @@ LARGE_DESK = comparison(
 
 
 def read_a_line_each_second():
-    client, endings = Client(), []
-    for n in range(64):
-        client.send("compare", str(n), **morning(period_minutes=30))
-    while len(endings) < 64:
+    client, results = Client(), []
+    client.start_numbered(64, morning(period_minutes=30))
+    while len(results) < 64:
         if (reply := client.receive())["status"] != "running":
-            endings.append((int(reply["id"]), reply["status"]))
+            results.append(reply)
         time.sleep(1)
-    assert sorted(endings) == [(n, "settled") for n in range(64)]
+    check_numbered(results, 64, "settled")
 
 
 def save_each_result_and_ping():
-    client, endings = Client(receive_buffer=65_536), []
-    for n in range(40):
-        client.send("compare", str(n), **morning(period_minutes=30))
+    client, results = Client(receive_buffer=65_536), []
+    client.start_numbered(40, morning(period_minutes=30))
     threading.Timer(70, client.send, ["ping", "p"]).start()
     while (reply := client.next_ending())["type"] == "result":
-        endings.append((int(reply["id"]), reply["status"]))
+        results.append(reply)
         time.sleep(3)
-    assert sorted(endings) == [(n, "settled") for n in range(40)]
+    check_numbered(results, 40, "settled")
     assert reply["type"] == "pong" or reply["code"] == "idle", reply
 
 
@@ -57,9 +56,18 @@ def watch_progress(slow_lines):
     return client.next_ending()
 
 
-with ThreadPoolExecutor() as pool, server():
-    mornings = [pool.submit(read_a_line_each_second), pool.submit(save_each_result_and_ping)]
-    slow, prompt = pool.map(watch_progress, [36, 0])
-    assert slow == prompt
-    for reader in mornings:
-        reader.result()
+class SteadyReaders(unittest.TestCase):
+    def test_slow_readers_side_by_side_each_get_every_last_result(self):
+        with ThreadPoolExecutor() as pool, server():
+            steady = pool.submit(read_a_line_each_second)
+            saving = pool.submit(save_each_result_and_ping)
+            with self.subTest("one that reads progress every five seconds"):
+                slow, prompt = pool.map(watch_progress, [36, 0])
+                assert slow == prompt
+            with self.subTest("one that reads a line each second"):
+                steady.result()
+            with self.subTest("one that saves each result, and sends a ping"):
+                saving.result()
+
+
+unittest.main(warnings="ignore")

@@ -1,5 +1,7 @@
 #!/usr/bin/env python3
 """Rosters that have their verdict cost little, however long a close one goes on."""
+import unittest
+
 from support.client import Client
 from support.samples import comparison, headcount_roster, names, skill_targets
 from support.server import processor_ticks, server
@@ -26,20 +28,26 @@ def quiet_hour(rosters):
 def run(process, rosters):
     """Returns the standings, and the processor time, which other scripts sway less than a clock."""
     client, before = Client(), processor_ticks(process)
-    client.send("compare", "quiet", **quiet_hour(rosters))
-    last = client.next_ending()
+    last = client.run(quiet_hour(rosters))
     assert last["status"] == "out_of_days"
     return {roster["name"]: roster for roster in last["rosters"]}, processor_ticks(process) - before
 
 
-with server() as process:
-    standings, ticks_alone = run(process, [CLOSE])
-    alone = standings["close"]
-    assert alone["verdict"] == "too_close"
-    assert alone["calls"]["on_time"] == alone["calls"]["offered"] == 320_068
+class Effort(unittest.TestCase):
+    def test_rosters_with_a_verdict_do_not_slow_a_close_one(self):
+        with server() as process:
+            standings, ticks_alone = run(process, [CLOSE])
+            alone = standings["close"]
+            assert alone["verdict"] == "too_close"
+            assert alone["calls"]["on_time"] == alone["calls"]["offered"] == 320_068
 
-    for rosters in [[CLOSE] + EMPTY, EMPTY + [CLOSE]]:
-        standings, ticks = run(process, rosters)
-        assert standings.pop("close") == alone
-        assert {(each["verdict"], each["days"]) for each in standings.values()} == {("below", 31)}
-        assert ticks <= 2 * ticks_alone, (ticks, ticks_alone)
+            for place, rosters in [("first", [CLOSE] + EMPTY), ("last", EMPTY + [CLOSE])]:
+                with self.subTest(close_roster=place):
+                    standings, ticks = run(process, rosters)
+                    assert standings.pop("close") == alone
+                    verdicts = {(each["verdict"], each["days"]) for each in standings.values()}
+                    assert verdicts == {("below", 31)}
+                    assert ticks <= 2 * ticks_alone, (ticks, ticks_alone)
+
+
+unittest.main(warnings="ignore")

@@ -1,18 +1,24 @@
 #!/usr/bin/env python3
 """A server that is short of memory refuses new work, and keeps all that it has taken on."""
-import collections
 import time
+import unittest
 from concurrent.futures import ThreadPoolExecutor
 
-from support.client import Client, encode
+from support.client import Client
 from support.samples import DETAILED, NO_CALLS, detailed, help_desk, largest, most_numbers
 from support.server import server
 
+# Each takes its memory at a different stage: while it waits, while it runs, or while it's read.
+LARGE_PLAN = largest()
+BUSY_DAY = help_desk([170] * 1440, range(2000, 2032), share=0.99)
+LONG_LIST = {**BUSY_DAY, "teams": [{"name": "desk", "skills": ["a"] * 250_000}]}
+
+# A headcount's numbers make the largest plans.
+HEADCOUNTS = most_numbers(NO_CALLS, max_days=100_000)
+
 
 def send_all(client, comparison):
-    line = encode("compare", "#", **comparison)
-    for n in range(64):
-        client.socket.sendall(line.replace(b"#", b"%d" % n))
+    client.start_numbered(64, comparison)
     client.send("ping", "all read")
 
 
@@ -24,7 +30,7 @@ def endings_until(client, is_last):
 
 
 def overload(memory, comparisons, unread_seconds=0):
-    """Has a client for each comparison send it 64 times, and counts how those end."""
+    """Has a client for each comparison send it 64 times, and returns the ways that those end."""
     with ThreadPoolExecutor(2 * len(comparisons)) as pool, server(STET_MEMORY=memory) as process:
         clients = [Client() for _ in comparisons]
         pool.map(send_all, clients, comparisons)
@@ -36,35 +42,40 @@ def overload(memory, comparisons, unread_seconds=0):
             client.close()
         process.wait(timeout=10)
 
-    counts = collections.Counter()
+    endings = set()
     for before, after in zip(early, late):
         assert sorted(id for id, _ in before + after) == list(range(64))
-        counts.update(ending for _, ending in before + after)
-    return counts
+        endings.update(ending for _, ending in before + after)
+    return endings
 
 
-# Each takes its memory at a different stage: while it waits, while it runs, or while it's read.
-LARGE_PLAN = largest()
-BUSY_DAY = help_desk([170] * 1440, range(2000, 2032), share=0.99)
-LONG_LIST = {**BUSY_DAY, "teams": [{"name": "desk", "skills": ["a"] * 250_000}]}
+class Memory(unittest.TestCase):
+    def test_large_plans_are_refused_when_they_do_not_fit(self):
+        for memory, clients in [("128M", 4), ("512M", 6)]:
+            with self.subTest(memory):
+                self.assertEqual(overload(memory, [LARGE_PLAN] * clients), {"shutdown", "busy"})
 
-# A headcount's numbers make the largest plans.
-HEADCOUNTS = most_numbers(NO_CALLS, max_days=100_000)
+    def test_large_headcounts_are_refused_when_they_do_not_fit(self):
+        self.assertEqual(overload("128M", [HEADCOUNTS] * 4), {"shutdown", "busy"})
 
-for memory, comparisons, expected in [
-    ("128M", [LARGE_PLAN] * 4, {"shutdown", "busy"}),
-    ("128M", [BUSY_DAY] * 16, {"shutdown"}),
-    ("128M", [DETAILED], {"shutdown", "busy"}),
-    ("128M", [HEADCOUNTS] * 4, {"shutdown", "busy"}),
-    ("256M", [HEADCOUNTS] * 4 + [BUSY_DAY] * 4, {"shutdown", "busy"}),
-    ("256M", [LARGE_PLAN] * 4 + [BUSY_DAY] * 4, {"shutdown", "busy"}),
-    ("256M", [LONG_LIST] + [BUSY_DAY] * 8, {"shutdown", "invalid"}),
-    ("512M", [LARGE_PLAN] * 6, {"shutdown", "busy"}),
-]:
-    counts = overload(memory, comparisons)
-    assert set(counts) == expected, (memory, counts)
+    def test_large_results_are_refused_when_they_do_not_fit(self):
+        self.assertEqual(overload("128M", [DETAILED]), {"shutdown", "busy"})
 
-# Large reports pile up behind a client that has stopped reading, while the busiest days are run.
-BUSY_SKILLS = detailed(skills=64, rosters=32, periods=4, calls_per_minute=975, handle_seconds=0)
-counts = overload("128M", [BUSY_SKILLS], unread_seconds=20)
-assert set(counts) == {"shutdown", "busy"}, counts
+    def test_busy_days_are_all_accepted_and_take_turns(self):
+        self.assertEqual(overload("128M", [BUSY_DAY] * 16), {"shutdown"})
+
+    def test_large_plans_leave_room_for_busy_days(self):
+        for kind, large in [("headcounts", HEADCOUNTS), ("shifts", LARGE_PLAN)]:
+            with self.subTest(kind):
+                endings = overload("256M", [large] * 4 + [BUSY_DAY] * 4)
+                self.assertEqual(endings, {"shutdown", "busy"})
+
+    def test_reading_long_lists_leaves_room_for_busy_days(self):
+        self.assertEqual(overload("256M", [LONG_LIST] + [BUSY_DAY] * 8), {"shutdown", "invalid"})
+
+    def test_large_results_may_pile_up_unread_while_the_busiest_days_are_run(self):
+        busy = detailed(skills=64, rosters=32, periods=4, calls_per_minute=975, handle_seconds=0)
+        self.assertEqual(overload("128M", [busy], unread_seconds=20), {"shutdown", "busy"})
+
+
+unittest.main(warnings="ignore")
