@@ -1,6 +1,7 @@
 #!/usr/bin/env python3
 """A shutdown sends a client its results so far and says goodbye, whatever that client is sending."""
 import contextlib
+import signal
 import socket
 import threading
 import time
@@ -40,19 +41,20 @@ def until_closed(talk, client):
 
 class Shutdown(unittest.TestCase):
     def test_a_client_gets_its_results_so_far_whether_or_not_it_can_still_send(self):
-        with server() as process:
-            clients = [Client(), Client()]
-            for client in clients:
-                client.send("compare", "long", **ENDLESS)
-            clients[1].socket.shutdown(socket.SHUT_WR)
-            for client in clients:
-                client.wait_for_progress()
-            process.terminate()
-            for client in clients:
-                last = client.next_ending()
-                assert last.get("status") == "shutdown" and last["days"] > 0, last
-                assert client.receive()["code"] == "shutdown"
-            process.wait(timeout=10)
+        for stop in [signal.SIGTERM, signal.SIGINT]:
+            with self.subTest(stop.name), server() as process:
+                clients = [Client(), Client()]
+                for client in clients:
+                    client.send("compare", "long", **ENDLESS)
+                clients[1].socket.shutdown(socket.SHUT_WR)
+                for client in clients:
+                    client.wait_for_progress()
+                process.send_signal(stop)
+                for client in clients:
+                    last = client.next_ending()
+                    assert last.get("status") == "shutdown" and last["days"] > 0, last
+                    assert client.receive()["code"] == "shutdown"
+                assert process.wait(timeout=10) == 0
 
     def test_a_client_gets_its_last_result_in_time_whatever_it_is_sending(self):
         for talk in [send_pings, send_comparisons, stall_in_a_line, trickle_a_line]:

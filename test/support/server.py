@@ -4,12 +4,14 @@ import os
 import subprocess
 import time
 
+PROGRAM = os.environ["PROGRAM"]
 PORT = int(os.environ["PORT"])
+ADDRESS = f"127.0.0.1:{PORT}"
 
 
 @contextlib.contextmanager
 def server(**settings):
-    command = [os.environ["PROGRAM"], "--listen", f"127.0.0.1:{PORT}"]
+    command = [PROGRAM, "--listen", ADDRESS]
     process = subprocess.Popen(command, stdout=subprocess.PIPE, env={**os.environ, **settings})
     try:
         assert process.stdout.readline().startswith(b"listening on")
