@@ -5,13 +5,13 @@ import shared_state
 import tasks
 import server/config
 import server/listener
-import ./calls { Calls, Ending }
+import ./comparisons { Comparisons, LastStatus }
 import ./closing { max_stall }
 import ./headroom { Headroom }
 import ./plan { Plan }
 import ./protocol { Problem, Reply, Report, Submission, max_line_size }
 import ./trial { Trial }
-import ./workers { OpenCalls }
+import ./workers { OpenComparisons }
 
 const max_silence = 60s
 
@@ -29,25 +29,25 @@ pub const options: listener.Options = listener.Options {
 
 pub fn handle_connection(edit connection: listener.Connection) {
   // A report that was taken anywhere else might never be sent.
-  claim never uses Calls.take_unsent except [send_reports]
+  claim never uses Comparisons.take_unsent except [send_reports]
 
   changed = tasks.Notify.new()
-  with OpenCalls = shared_state.new(Calls()) {
+  with OpenComparisons = shared_state.new(Comparisons()) {
     tasks.cancel_when(() => serve(edit connection, changed), () => workers.run(changed))
   }
 }
 
 fn serve(edit connection: listener.Connection, changed: tasks.Notify) {
   // Unless the connection is broken, it never ends while a comparison is owed its last result.
-  claim fails :aborted or last has_open_calls returned false
+  claim fails :aborted or last has_open_comparisons returned false
 
   // Only then is the client told of the end, and no normal ending skips the wait for delivery.
-  claim before closing.deliver(_) { last has_open_calls returned false }
+  claim before closing.deliver(_) { last has_open_comparisons returned false }
   claim if succeeds { closing.deliver returned _ }
 
   goodbye: Problem? = {
     serve_requests(edit connection, changed) catch listener.EndReason.closed {
-      finish_calls(edit connection, changed)
+      finish_comparisons(edit connection, changed)
     }
 
     none
@@ -55,7 +55,7 @@ fn serve(edit connection: listener.Connection, changed: tasks.Notify) {
     match failure {
       Problem(problem) => problem
       listener.EndReason(reason) => {
-        if reason is :draining { stop_calls(edit connection, changed, :shutdown) }
+        if reason is :draining { stop_comparisons(edit connection, changed, :shutdown) }
         if reason is :draining | :aborted { fail reason }
         goodbye_for(reason)
       }
@@ -65,7 +65,7 @@ fn serve(edit connection: listener.Connection, changed: tasks.Notify) {
   socket = connection.socket
   tasks.cancel_when(
     () => {
-      stop_calls(edit connection, changed, :disconnected)
+      stop_comparisons(edit connection, changed, :disconnected)
       if goodbye is some(problem) { connection.send(Reply.error(problem).line()) }
       closing.deliver(edit connection)
     },
@@ -74,11 +74,15 @@ fn serve(edit connection: listener.Connection, changed: tasks.Notify) {
 }
 
 // Ends the running comparisons, and sends the results that they have so far.
-fn stop_calls(edit connection: listener.Connection, changed: tasks.Notify, status: Ending) {
-  claim if fails { fails :aborted } else { last has_open_calls returned false }
+fn stop_comparisons(
+  edit connection: listener.Connection,
+  changed: tasks.Notify,
+  status: LastStatus,
+) {
+  claim if fails { fails :aborted } else { last has_open_comparisons returned false }
 
-  workers.change(changed, calls => calls.stop_all(status))
-  while has_open_calls() {
+  workers.change(changed, comparisons => comparisons.stop_all(status))
+  while has_open_comparisons() {
     as_cleanup(() => {
       send_reports(edit connection)
       connection.flush()
@@ -90,8 +94,8 @@ fn stop_calls(edit connection: listener.Connection, changed: tasks.Notify, statu
 
 // A client that has closed its sending side may still be reading. If it's gone altogether, one of
 // the next reports fails to send, and that ends the work.
-fn finish_calls(edit connection: listener.Connection, changed: tasks.Notify) {
-  while has_open_calls() {
+fn finish_comparisons(edit connection: listener.Connection, changed: tasks.Notify) {
+  while has_open_comparisons() {
     if listener.is_draining() { fail listener.EndReason.draining }
 
     // A shutdown doesn't end this wait.
@@ -114,7 +118,7 @@ fn serve_requests(edit connection: listener.Connection, changed: tasks.Notify) {
     }
 
     send_reports(edit connection)
-    if not has_open_calls() { wait_for_request(edit connection, changed) }
+    if not has_open_comparisons() { wait_for_request(edit connection, changed) }
     line = connection.read_line_or(max_line_size, changed, has_unsent_reports) else continue
     answer(edit connection, line, changed) catch Problem(problem) {
       // A line with no id may come from a client that speaks some other protocol.
@@ -133,7 +137,7 @@ fn wait_for_request(edit connection: listener.Connection, changed: tasks.Notify)
 fn answer(edit connection: listener.Connection, line: [u8], changed: tasks.Notify) {
   match protocol.parse_request(line) {
     :compare(submission) => start(submission, changed)
-    :cancel(reference) => workers.change(changed, calls => calls.cancel(reference.id))
+    :cancel(reference) => workers.change(changed, comparisons => comparisons.cancel(reference.id))
     :ping(reference) => connection.send(Reply.pong(reference).line())
   }
 }
@@ -148,7 +152,7 @@ fn start(submission: Submission, changed: tasks.Notify) {
     fail Problem { id, code: :invalid, message: mistake.message }
   }
 
-  workers.change(changed, calls => calls.add(id, trial))
+  workers.change(changed, comparisons => comparisons.add(id, trial))
 }
 
 fn send_reports(edit connection: listener.Connection) {
@@ -168,12 +172,16 @@ fn send_reports(edit connection: listener.Connection) {
 }
 
 fn take_reports() -> List<Report> {
-  shared_state.change(OpenCalls, (calls, _) => calls.take_unsent())
+  shared_state.change(OpenComparisons, (comparisons, _) => comparisons.take_unsent())
 }
 
-fn has_open_calls() -> Bool { shared_state.read(OpenCalls, calls => not calls.is_empty()) }
+fn has_open_comparisons() -> Bool {
+  shared_state.read(OpenComparisons, comparisons => not comparisons.is_empty())
+}
 
-fn has_unsent_reports() -> Bool { shared_state.read(OpenCalls, calls => calls.has_unsent()) }
+fn has_unsent_reports() -> Bool {
+  shared_state.read(OpenComparisons, comparisons => comparisons.has_unsent())
+}
 
 // The listener calls this for a client that it has no room for, and when handle_connection fails.
 pub fn send_goodbye(socket: net.Conn, reason: listener.EndReason) {

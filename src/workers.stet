@@ -4,7 +4,7 @@ import runtime
 import semaphore { Semaphore }
 import shared_state { SharedState }
 import tasks
-import ./calls { Calls, Job, Ticket }
+import ./comparisons { Comparisons, Job, Ticket }
 import ./headroom { Headroom }
 import ./protocol { Report }
 import ./trial { Trial }
@@ -13,7 +13,7 @@ import ./trial { Trial }
 const effort_per_report = 2_000_000
 
 // Each connection provides its own of both.
-pub shared port OpenCalls = SharedState<Calls>
+pub shared port OpenComparisons = SharedState<Comparisons>
 shared port Turns = Semaphore
 
 // All connections share this one, which has a permit for each turn that fits in memory.
@@ -30,32 +30,33 @@ pub fn new_workspaces() -> Semaphore {
   Semaphore(max(memory / memory_per_turn, 1))
 }
 
-// Changes the connection's calls, and wakes the tasks that wait on `changed`.
-pub fn change<E>(changed: tasks.Notify, edit_calls: pure fn(edit Calls) fails E) fails E {
-  shared_state.change(OpenCalls, (calls, tx) => {
-    edit_calls(edit calls)
+// Changes the connection's comparisons, and wakes the tasks that wait on `changed`.
+pub fn change<E>(changed: tasks.Notify, edit_comparisons: pure fn(edit Comparisons) fails E)
+    fails E {
+  shared_state.change(OpenComparisons, (comparisons, tx) => {
+    edit_comparisons(edit comparisons)
     tx.wake_all(changed)
   })
 }
 
-// Works on each call that the connection adds, until it's canceled. The calls take turns, so that a
-// connection never asks for more threads than there are cores.
+// Works on each comparison that the connection adds, until it's canceled. The comparisons take
+// turns, so that a connection never asks for more threads than there are cores.
 pub fn run(changed: tasks.Notify) {
   with Turns = Semaphore(cores.count()) {
     tasks.workers(
       max_tasks: tasks.unlimited,  // `Calls` has the limit, and a full pool would log a warning.
       () => changed.wait_for_item(
-        () => shared_state.change(OpenCalls, (calls, _) => calls.take_job())
+        () => shared_state.change(OpenComparisons, (comparisons, _) => comparisons.take_job())
       ),
       job => tasks.isolated(() => run_job(job, changed)) catch stop {
         Log.line("a comparison failed: {stop}")
-        change(changed, calls => calls.stop(job.ticket, :failed))
+        change(changed, comparisons => comparisons.stop(job.ticket, :failed))
       },
     )
   }
 }
 
-// Drops the work at once if the call is stopped, even partway through a turn.
+// Drops the work at once if the comparison is stopped, even partway through a turn.
 fn run_job(job: Job, changed: tasks.Notify) {
   _room = Headroom.promise(job.trial.memory_for_skills())
   tasks.cancel_when(
@@ -65,7 +66,7 @@ fn run_job(job: Job, changed: tasks.Notify) {
 }
 
 fn is_running(ticket: Ticket) -> Bool {
-  shared_state.read(OpenCalls, calls => calls.is_running(ticket))
+  shared_state.read(OpenComparisons, comparisons => comparisons.is_running(ticket))
 }
 
 fn run_trial(job: Job, changed: tasks.Notify) {
@@ -77,7 +78,7 @@ fn run_trial(job: Job, changed: tasks.Notify) {
     }
 
     report = Report.of(job.id, trial)
-    change(changed, calls => calls.update(job.ticket, report))
+    change(changed, comparisons => comparisons.update(job.ticket, report))
     _ = tasks.sleep(0s)  // A short turn may never wait, and the report should go out now.
   }
 }
