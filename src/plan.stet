@@ -2,8 +2,8 @@
 import json { Json }
 import ./evidence { Target, TargetCount }
 import ./forecast { Forecast, Milliseconds, Name, minutes }
-import ./headcount { AgentCount, count_stints, max_agents }
-import ./routing { Crew }
+import ./headcount { AgentCount, Headcount, count_stints, max_agents }
+import ./routing { Crew, Shift }
 
 const max_teams = 64
 const max_rosters = 32
@@ -16,12 +16,12 @@ type Minute = Int where 0 <= it <= 1440
 pub type PeriodMinutes = Int where 1 <= it <= 1440
 type Teams = List<Team> where 1 <= it.size <= max_teams
 type Rosters = List<Roster> where 1 <= it.size <= max_rosters
-type Shifts = List<Shift> where it.size <= max_shifts
+type Shifts = List<ShiftEntry> where it.size <= max_shifts
 
 pub data Team { name: Name, skills: List<Name> }
-pub data Shift { team: Name, agents: AgentCount, start_minute: Minute, end_minute: Minute }
-pub data Headcount { team: Name, agents: List<AgentCount> }
-pub data Roster { name: Name, shifts: Shifts? = none, headcounts: List<Headcount>? = none }
+pub data ShiftEntry { team: Name, agents: AgentCount, start_minute: Minute, end_minute: Minute }
+pub data HeadcountEntry { team: Name, agents: List<AgentCount> }
+pub data Roster { name: Name, shifts: Shifts? = none, headcounts: List<HeadcountEntry>? = none }
 pub data Goal { share: Target, within_seconds: Seconds }
 pub data SkillTarget { skill: Name, share: Target, within_seconds: Seconds }
 
@@ -156,14 +156,14 @@ spec fn is_valid_roster(roster: Roster, teams: [Team], forecast: Forecast) -> Bo
     and are_valid_headcounts(entries, teams, intervals)
 }
 
-spec fn are_valid_shifts(shifts: [Shift], teams: [Team], open_minutes: Int) -> Bool {
+spec fn are_valid_shifts(shifts: [ShiftEntry], teams: [Team], open_minutes: Int) -> Bool {
   every shift in shifts {
     shift.start_minute < shift.end_minute <= open_minutes
       and any team in teams { team.name == shift.team }
   }
 }
 
-spec fn are_valid_headcounts(entries: [Headcount], teams: [Team], intervals: Int) -> Bool {
+spec fn are_valid_headcounts(entries: [HeadcountEntry], teams: [Team], intervals: Int) -> Bool {
   are_distinct(entries.map(entry => entry.team)) and every entry in entries {
     entry.agents.size == intervals and any team in teams { team.name == entry.team }
   }
@@ -242,7 +242,7 @@ fn crew_of(team: Team, roster: Roster, forecast: Forecast) -> Crew {
 
   has_skill = forecast.demand.map(line => team.skills.has(line.skill))
   shifts = (roster.shifts else []).filter(shift => shift.team == team.name).map(shift => {
-    routing.Shift {
+    Shift {
       agents: shift.agents,
       start: minutes(shift.start_minute),
       end: minutes(shift.end_minute),
@@ -252,7 +252,7 @@ fn crew_of(team: Team, roster: Roster, forecast: Forecast) -> Crew {
   entries = roster.headcounts else []
   entry = entries.first_where(each => each.team == team.name) else return Crew { has_skill, shifts }
   interval = minutes(forecast.interval_minutes)
-  Crew { has_skill, shifts, headcount: headcount.Headcount { interval, agents: entry.agents } }
+  Crew { has_skill, shifts, headcount: Headcount { interval, agents: entry.agents } }
 }
 
 fn skill_goals(comparison: Comparison) -> List<SkillGoal> {
@@ -336,7 +336,7 @@ fn check_roster(roster: Roster, teams: [Team], forecast: Forecast) {
   }
 }
 
-fn check_shifts(shifts: [Shift], teams: [Team], open_minutes: Int) {
+fn check_shifts(shifts: [ShiftEntry], teams: [Team], open_minutes: Int) {
   claim succeeds == are_valid_shifts(shifts, teams, open_minutes)
 
   for shift in shifts {
@@ -351,7 +351,7 @@ fn check_shifts(shifts: [Shift], teams: [Team], open_minutes: Int) {
   }
 }
 
-fn check_headcounts(entries: [Headcount], teams: [Team], intervals: Size) {
+fn check_headcounts(entries: [HeadcountEntry], teams: [Team], intervals: Size) {
   claim succeeds == are_valid_headcounts(entries, teams, intervals)
 
   check_distinct("headcounts: team", entries.map(entry => entry.team))

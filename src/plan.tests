@@ -12,20 +12,14 @@ test "each team becomes a crew, with its own skills and shifts" {
   comparison.teams.push(Team { name: "both", skills: ["tech", "sales"] })
   comparison.rosters[0].shifts = [
     first_shift(comparison),
-    Shift { team: "both", agents: 2, start_minute: 10, end_minute: 20 },
+    ShiftEntry { team: "both", agents: 2, start_minute: 10, end_minute: 20 },
   ]
 
   plan = Plan(comparison)
   expect plan.max_wait == 20_000
   expect plan.rosters[0].crews == [
-    Crew {
-      has_skill: [false, true],
-      shifts: [routing.Shift { agents: 3, start: 0, end: 3_600_000 }],
-    },
-    Crew {
-      has_skill: [true, true],
-      shifts: [routing.Shift { agents: 2, start: 600_000, end: 1_200_000 }],
-    },
+    Crew { has_skill: [false, true], shifts: [Shift { agents: 3, start: 0, end: 3_600_000 }] },
+    Crew { has_skill: [true, true], shifts: [Shift { agents: 2, start: 600_000, end: 1_200_000 }] },
   ]
 }
 
@@ -52,7 +46,7 @@ test "a roster has to fit the day and the limit on agents" {
   expect refusal(c => first_shift(edit c).end_minute = 61)
     == "roster with-3: a shift ends after the lines close, at minute 60"
   expect refusal(c => c.rosters[1].shifts = [
-    Shift { ..first_shift(c), agents: 20_000 },
+    ShiftEntry { ..first_shift(c), agents: 20_000 },
     first_shift(c),
   ]) == "roster with-20000: it has more than 20000 agents"
 }
@@ -60,11 +54,11 @@ test "a roster has to fit the day and the limit on agents" {
 test "a headcount joins its team's crew, beside that team's shifts" {
   var comparison = help_desk([3])
   comparison.teams.insert(0, Team { name: "spare", skills: [] })
-  comparison.rosters[0].headcounts = [Headcount { team: "desk", agents: [1, 2] }]
+  comparison.rosters[0].headcounts = [HeadcountEntry { team: "desk", agents: [1, 2] }]
   [spare, desk] = Plan(comparison).rosters[0].crews else panic("there are two teams")
   expect spare.headcount.agents.is_empty()
-  expect desk.shifts == [routing.Shift { agents: 3, start: 0, end: 3_600_000 }]
-  expect desk.headcount == headcount.Headcount { interval: 1_800_000, agents: [1, 2] }
+  expect desk.shifts == [Shift { agents: 3, start: 0, end: 3_600_000 }]
+  expect desk.headcount == Headcount { interval: 1_800_000, agents: [1, 2] }
 }
 
 test "the limit on agents is for all of a roster's shifts and headcounts together" {
@@ -79,8 +73,8 @@ test "the limit on agents is for all of a roster's shifts and headcounts togethe
   expect refusal(c => {
     c.teams.push(Team { name: "spare", skills: [] })
     c.rosters[0].headcounts = [
-      Headcount { team: "desk", agents: [10_000, 0] },
-      Headcount { team: "spare", agents: [5000, last] },
+      HeadcountEntry { team: "desk", agents: [10_000, 0] },
+      HeadcountEntry { team: "spare", agents: [5000, last] },
     ]
   }) == expected
 }

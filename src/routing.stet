@@ -101,7 +101,7 @@ spec fn keeps_rules(
 ) -> Bool {
   pickups.size == outcomes.size == callers.size
     and (every i, outcome in outcomes { is_pickup_of(pickups[i], outcome, callers[i]) })
-    and are_during_shifts(pickups, crews)
+    and are_made_on_duty(pickups, crews)
     and are_one_at_a_time(pickups)
     and every i, outcome in outcomes { waits_only_for(pickups[..i], outcome, callers[i], crews) }
 }
@@ -114,7 +114,7 @@ spec fn is_pickup_of(pickup: Pickup?, outcome: Outcome, caller: Caller) -> Bool 
     and call.end == call.start + caller.handle_time
 }
 
-spec fn is_on_shift(crews: [Crew], crew: Int, agent: Int, time: Int) -> Bool {
+spec fn is_agent_on_duty(crews: [Crew], crew: Int, agent: Int, time: Int) -> Bool {
   0 <= crew < crews.size and crews[crew].is_on_duty(agent, time)
 }
 
@@ -125,9 +125,9 @@ spec fn Crew.is_on_duty(self, position: Int, time: Int) -> Bool {
   }
 }
 
-spec fn are_during_shifts(pickups: [Pickup?], crews: [Crew]) -> Bool {
+spec fn are_made_on_duty(pickups: [Pickup?], crews: [Crew]) -> Bool {
   every pickup in pickups {
-    if pickup is some(call) { is_on_shift(crews, call.crew, call.agent, call.start) }
+    if pickup is some(call) { is_agent_on_duty(crews, call.crew, call.agent, call.start) }
   }
 }
 
@@ -141,7 +141,7 @@ spec fn are_one_at_a_time(pickups: [Pickup?]) -> Bool {
   }
 }
 
-// For as long as a caller is left unanswered, each agent who has the skill and is on shift is busy
+// For as long as a caller is left unanswered, each agent who has the skill and is on duty is busy
 // with an earlier caller. So nobody waits or hangs up beside an idle agent, or is passed over.
 spec fn waits_only_for(
   earlier: [Pickup?],
@@ -151,7 +151,7 @@ spec fn waits_only_for(
 ) -> Bool {
   every crew: Int, agent: Int, time: Int {
     if is_unanswered(outcome, caller, time)
-        and is_on_shift(crews, crew, agent, time)
+        and is_agent_on_duty(crews, crew, agent, time)
         and crews[crew].has_skill.get(caller.skill) == true {
       is_on_call(earlier, crew, agent, time)
     }

@@ -2,7 +2,7 @@
 import json
 import ./forecast { Demand, ExpectedCalls, Forecast, Name }
 import ./headcount { AgentCount }
-import ./plan { Comparison, Goal, Headcount, Roster, Shift, Team }
+import ./plan { Comparison, Goal, HeadcountEntry, Roster, ShiftEntry, Team }
 import ./protocol { Request }
 
 pub const morning_file: [u8] = embed "../examples/morning.json"
@@ -18,13 +18,17 @@ pub fn morning_with_roster(take roster: Roster) -> Comparison {
   Comparison { ..morning(), rosters: [roster] }
 }
 
-pub fn all_morning(team: Name, agents: AgentCount) -> Shift {
-  Shift { team, agents, start_minute: 0, end_minute: 240 }
+pub fn all_morning(team: Name, agents: AgentCount) -> ShiftEntry {
+  ShiftEntry { team, agents, start_minute: 0, end_minute: 240 }
 }
 
-pub fn clerks(take agents: List<AgentCount>) -> Headcount { Headcount { team: "clerks", agents } }
+pub fn clerks(take agents: List<AgentCount>) -> HeadcountEntry {
+  HeadcountEntry { team: "clerks", agents }
+}
 
-pub fn seniors(take agents: List<AgentCount>) -> Headcount { Headcount { team: "seniors", agents } }
+pub fn seniors(take agents: List<AgentCount>) -> HeadcountEntry {
+  HeadcountEntry { team: "seniors", agents }
+}
 
 // An hour with 30 calls of four minutes, and a roster for each of these numbers of agents.
 pub fn help_desk(agent_counts: [Int]) -> Comparison {
@@ -40,13 +44,13 @@ pub fn help_desk(agent_counts: [Int]) -> Comparison {
     teams: [Team { name: "desk", skills: ["tech"] }],
     rosters: agent_counts.map(agents => Roster {
       name: "with-{agents}",
-      shifts: [Shift { team: "desk", agents, start_minute: 0, end_minute: 60 }],
+      shifts: [ShiftEntry { team: "desk", agents, start_minute: 0, end_minute: 60 }],
     }),
     target: Goal { share: 0.8, within_seconds: 20 },
   }
 }
 
-pub fn first_shift(comparison: Comparison) -> edit Shift {
+pub fn first_shift(comparison: Comparison) -> edit ShiftEntry {
   (comparison.rosters[0].shifts else panic("the sample has shifts"))[0]
 }
 
@@ -76,7 +80,7 @@ pub fn counted_desk(
   Comparison {
     ..help_desk([0]),
     forecast: Forecast { interval_minutes, demand: [demand] },
-    rosters: [Roster { name: "counted", headcounts: [Headcount { team: "desk", agents }] }],
+    rosters: [Roster { name: "counted", headcounts: [HeadcountEntry { team: "desk", agents }] }],
   }
 }
 

@@ -76,7 +76,7 @@ spec fn is_back(before: Agent, after: Agent, headcount: Headcount, now: Int) -> 
 spec fn Diary.is_sound(self, crews: [Crew], pools: [Pool]) -> Bool {
   pools.size == crews.size
     and (every crew, pool in pools { pool.is_for(crews[crew]) })
-    and are_during_shifts(@pickups, crews)
+    and are_made_on_duty(@pickups, crews)
     and are_one_at_a_time(@pickups)
     and every each in @pickups {
       if each is some(pickup) { is_free_only_after(pools, pickup) }
@@ -98,12 +98,14 @@ spec fn have_moved_on(before: [Pool], after: [Pool], now: Int) -> Bool {
     and every crew, pool in after { pool.has_moved_on_from(before[crew], now) }
 }
 
-// From `now` on, an agent who is on shift is on one call or another until their `free_at`.
+// From `now` on, an agent who is on duty is on one call or another until their `free_at`.
 spec fn Diary.has_no_gaps(self, crews: [Crew], pools: [Pool], now: Int) -> Bool {
   every crew, pool in pools {
     every position, agent in pool.members {
       every time in now..agent.free_at {
-        if is_on_shift(crews, crew, position, time) { is_on_call(@pickups, crew, position, time) }
+        if is_agent_on_duty(crews, crew, position, time) {
+          is_on_call(@pickups, crew, position, time)
+        }
       }
     }
   }

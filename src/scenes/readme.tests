@@ -1,7 +1,7 @@
 // The examples and the figures that README.md gives.
 import json
 import server/scenarios
-import /src/plan { Comparison, Roster, Shift }
+import /src/plan { Comparison, Roster, ShiftEntry }
 import /src/protocol { Report }
 import /src/samples { morning_file, quarter_hours }
 import ./client { is_about, outcome, run, send, skills_of, with_server }
@@ -48,7 +48,7 @@ test "the example with headcounts gives the first example's result" {
 }
 
 test "18 agents pass as back-to-back shifts, where a headcount needs 22" {
-  shifts = List.filled_by(32, n => Shift {
+  shifts = List.filled_by(32, n => ShiftEntry {
     team: "desk",
     agents: 18,
     start_minute: 15 * n,

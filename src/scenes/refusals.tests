@@ -2,7 +2,7 @@
 import json
 import server/scenarios
 import /src/forecast { Demand, ExpectedCalls, Forecast }
-import /src/plan { Comparison, Headcount, PeriodMinutes, Roster, SkillTarget }
+import /src/plan { Comparison, HeadcountEntry, PeriodMinutes, Roster, SkillTarget }
 import /src/protocol { Reply }
 import /src/samples {
   all_morning, clerks, first_shift, help_desk, morning, morning_with_roster, quarter_hours,
@@ -201,7 +201,7 @@ test "a result may have 10,000 periods, and no more" {
 
 // Headcounts
 
-fn morning_with_headcounts(take headcounts: List<Headcount>) -> Comparison {
+fn morning_with_headcounts(take headcounts: List<HeadcountEntry>) -> Comparison {
   morning_with_roster(Roster { name: "r", headcounts })
 }
 
@@ -212,8 +212,8 @@ test "a roster needs shifts or headcounts" {
 
 test "a bad headcount is explained, and the connection carries on" {
   good = clerks([4, 4, 4, 4])
-  (headcounts, reason) = each<(List<Headcount>, Text)>(
-    ([Headcount { ..good, team: "sales" }], "roster r: there is no team sales"),
+  (headcounts, reason) = each<(List<HeadcountEntry>, Text)>(
+    ([HeadcountEntry { ..good, team: "sales" }], "roster r: there is no team sales"),
     ([good, good], "roster r: headcounts: team clerks is listed twice"),
     ([clerks([4, 4, 4])], "each interval, which is 4, and has 3"),
     ([clerks([4, 4, 4, 4, 4])], "each interval, which is 4, and has 5"),
