@@ -2,7 +2,7 @@
 import format
 import json { Json }
 import ./forecast { Name }
-import ./plan { Comparison }
+import ./request { Comparison }
 import ./score { SkillStanding }
 import ./trial { Standing, Trial }
 

@@ -2,8 +2,8 @@
 import json
 import ./forecast { Demand, ExpectedCalls, Forecast, Name }
 import ./headcount { AgentCount }
-import ./plan { Comparison, Goal, HeadcountEntry, Roster, ShiftEntry, Team }
 import ./protocol { Request }
+import ./request { Comparison, Goal, HeadcountEntry, Roster, ShiftEntry, Team }
 
 pub const morning_file: [u8] = embed "../examples/morning.json"
 

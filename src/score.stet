@@ -2,7 +2,8 @@
 import json { Json }
 import ./evidence { Estimate, Evidence, Fraction, Verdict, is_share_of, on_time_share }
 import ./forecast { Caller, minutes }
-import ./plan { PeriodMinutes, Plan }
+import ./plan { Plan }
+import ./request { PeriodMinutes }
 import ./routing { Outcome }
 import ./tally { Count, Tally, is_counted }
 

@@ -1,4 +1,4 @@
-import ./plan { Comparison, SkillTarget }
+import ./request { Comparison, SkillTarget }
 import ./samples { three_lines }
 
 fn caller(arrival: Int, skill: Size) -> Caller {

@@ -5,8 +5,8 @@ import shared_state
 import tasks
 import server/config
 import server/listener
-import ./comparisons { Comparisons, LastStatus }
 import ./closing { max_stall }
+import ./comparisons { Comparisons, LastStatus }
 import ./headroom { Headroom }
 import ./plan { Plan }
 import ./protocol { Problem, Reply, Report, Submission, max_line_size }

@@ -1,5 +1,5 @@
 import ./forecast { Demand, Forecast, Name }
-import ./plan { Comparison, Goal, PeriodMinutes, SkillTarget }
+import ./request { Comparison, Goal, PeriodMinutes, SkillTarget }
 import ./samples { first_shift, help_desk, three_lines }
 
 fn finished(comparison: Comparison, effort: Int = 10_000) -> Trial {

@@ -4,10 +4,10 @@ import format
 import json
 import net
 import server/scenarios { wait, write_bytes }
-import /src/main
-import /src/plan { Comparison }
-import /src/protocol { Code, Reference, Reply, Report, Request, Submission }
 import /src/evidence { Estimate }
+import /src/main
+import /src/protocol { Code, Reference, Reply, Report, Request, Submission }
+import /src/request { Comparison }
 import /src/score { Period, SkillStanding }
 import /src/trial { Standing }
 

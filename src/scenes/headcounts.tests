@@ -3,7 +3,7 @@ import json
 import server/scenarios
 import /src/evidence { Verdict }
 import /src/forecast { Demand }
-import /src/plan { Comparison, Goal, Roster, SkillTarget }
+import /src/request { Comparison, Goal, Roster, SkillTarget }
 import /src/samples { all_morning, clerks, counted_desk, morning, morning_with_roster, seniors }
 import ./client { run, with_server }
 

@@ -1,8 +1,8 @@
 // Results that cut the day into periods.
 import server/scenarios
 import /src/forecast { Demand, Forecast }
-import /src/plan { Comparison, PeriodMinutes, SkillTarget }
 import /src/protocol { Report }
+import /src/request { Comparison, PeriodMinutes, SkillTarget }
 import /src/samples { first_shift, help_desk, morning }
 import /src/score { Period, SkillStanding }
 import /src/tally { Tally }

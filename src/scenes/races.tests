@@ -1,7 +1,8 @@
 // Comparisons that run at the same time, or are ended while they run.
 import tasks
 import server/scenarios
-import /src/plan { Comparison, Plan }
+import /src/plan { Plan }
+import /src/request { Comparison }
 import /src/samples { endless, help_desk }
 import /src/trial { Standing, Trial }
 import ./client { cancel, compare, outcome, periods_of, send, skills_of, with_server }

@@ -1,8 +1,8 @@
 // The examples and the figures that README.md gives.
 import json
 import server/scenarios
-import /src/plan { Comparison, Roster, ShiftEntry }
 import /src/protocol { Report }
+import /src/request { Comparison, Roster, ShiftEntry }
 import /src/samples { morning_file, quarter_hours }
 import ./client { is_about, outcome, run, send, skills_of, with_server }
 

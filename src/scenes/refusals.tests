@@ -2,8 +2,8 @@
 import json
 import server/scenarios
 import /src/forecast { Demand, ExpectedCalls, Forecast }
-import /src/plan { Comparison, HeadcountEntry, PeriodMinutes, Roster, SkillTarget }
 import /src/protocol { Reply }
+import /src/request { Comparison, HeadcountEntry, PeriodMinutes, Roster, SkillTarget }
 import /src/samples {
   all_morning, clerks, first_shift, help_desk, morning, morning_with_roster, quarter_hours,
 }

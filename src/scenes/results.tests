@@ -1,7 +1,7 @@
 // What a client is sent for one plain comparison.
 import json
 import server/scenarios
-import /src/plan { Comparison }
+import /src/request { Comparison }
 import /src/samples { help_desk }
 import ./client { compare, outcome, reports, rewritten, run, send, with_server }
 

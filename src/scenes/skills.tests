@@ -2,7 +2,7 @@
 import server/scenarios
 import /src/evidence { Verdict }
 import /src/forecast { Demand, Forecast, Name }
-import /src/plan { Comparison, SkillTarget }
+import /src/request { Comparison, SkillTarget }
 import /src/samples { help_desk, morning }
 import /src/trial { Standing }
 import ./client { is_about, run, skills_of, with_server }

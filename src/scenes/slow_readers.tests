@@ -2,8 +2,8 @@
 import net
 import tasks
 import server/scenarios { checkpoint, send_sigterm, wait }
-import /src/plan { Comparison }
 import /src/protocol { Code, max_line_size }
+import /src/request { Comparison }
 import /src/samples { help_desk }
 import ./client {
   closing_error, compare, connect, outcome, ping, read_to_end, send_all, with_server,
