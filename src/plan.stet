@@ -14,8 +14,7 @@ pub data Staffing { name: Name, crews: List<Crew> }
 // How one skill's calls are counted and judged.
 pub data SkillGoal { target: Target?, max_wait: Milliseconds }
 
-// `skills` has an item for each of the forecast's skills, or none if the client didn't ask for
-// them.
+// `skills` has an item for each of the forecast's skills, or none unless `is_by_skill`.
 pub type Plan {
   pub readonly forecast: Forecast,
   pub readonly rosters: List<Staffing>,
@@ -49,7 +48,7 @@ pub fn Plan.new(comparison: Comparison) -> Plan fails Mistake {
     }
   }
 
-  claim if succeeds { are_goals_of(result.skills, comparison) }
+  claim if succeeds { has_goals_of(result, comparison) }
 
   check_comparison(comparison)
   Comparison { forecast, teams, rosters, target, max_days, seed, period_minutes, .. } = comparison
@@ -66,6 +65,9 @@ pub fn Plan.new(comparison: Comparison) -> Plan fails Mistake {
     period_minutes,
   }
 }
+
+// Whether each skill is counted, and shown in the results.
+pub fn Plan.is_by_skill(self) -> Bool { not @skills.is_empty() }
 
 pub fn Plan.targets(self) -> TargetCount { 1 + @skills.count(goal => goal.target is not none) }
 

@@ -39,7 +39,7 @@ pub spec fn Score.fits(self, plan: Plan) -> Bool {
 
 // On-time calls only add up when every skill uses the overall target's seconds.
 pub spec fn is_comparable(count: Count, plan: Plan) -> Bool {
-  not plan.skills.is_empty()
+  plan.is_by_skill()
     and (count is not :on_time or every goal in plan.skills { goal.max_wait == plan.max_wait })
 }
 
@@ -173,7 +173,7 @@ fn tally_periods(plan: Plan, callers: [Caller], outcomes: [Outcome]) -> List<Lis
     }
   }
 
-  if plan.skills.is_empty() { return [] }
+  if not plan.is_by_skill() { return [] }
   var tallies = List.filled(plan.skills.size, List.filled(plan.periods(), Tally.new()))
   for at, caller in callers {
     invariant tallies.size == plan.skills.size

@@ -208,7 +208,7 @@ pub fn Trial.standings(self) -> List<Standing> {
   }
 
   claim every i, standing in result {
-    if @plan.skills.is_empty() {
+    if not @plan.is_by_skill() {
       standing.overall_verdict is none and standing.skills is none
     } else {
       standing.overall_verdict == @scores[i].overall.verdict(@plan.target)
@@ -233,7 +233,7 @@ pub fn Trial.standings(self) -> List<Standing> {
     )
   }
 
-  is_by_skill = not @plan.skills.is_empty()
+  is_by_skill = @plan.is_by_skill()
   List.filled_by(@scores.size, i => Standing {
     name: @plan.rosters[i].name,
     verdict: @scores[i].verdict(@plan),
@@ -264,7 +264,7 @@ spec fn meets(estimate: Estimate?, calls: Tally, target: Target) -> Bool {
 }
 
 spec fn parts_add_up(standing: Standing, plan: Plan) -> Bool {
-  skills = standing.skills else return plan.skills.is_empty()
+  skills = standing.skills else return not plan.is_by_skill()
   (every skill in skills.value { skill.periods_add_up() }) and every count: Count {
     if is_comparable(count, plan) {
       standing.calls.get(count) == skills.value.sum(skill => skill.calls.get(count))

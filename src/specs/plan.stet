@@ -33,15 +33,17 @@ spec fn has_headcount_of(crew: Crew, team: Team, roster: Roster, forecast: Forec
     and crew.headcount.interval == forecast.interval_minutes * 60_000
 }
 
-spec fn are_goals_of(goals: [SkillGoal], comparison: Comparison) -> Bool {
+spec fn has_goals_of(plan: Plan, comparison: Comparison) -> Bool {
   if comparison.skill_targets is none and comparison.period_minutes is none {
-    return goals.is_empty()
+    return not plan.is_by_skill() and plan.skills.is_empty()
   }
 
   targets = comparison.skill_targets else []
-  goals.size == comparison.forecast.demand.size and every i, line in comparison.forecast.demand {
-    is_goal_of(goals[i], line.skill, targets, comparison.target)
-  }
+  plan.is_by_skill()
+    and plan.skills.size == comparison.forecast.demand.size
+    and every i, line in comparison.forecast.demand {
+      is_goal_of(plan.skills[i], line.skill, targets, comparison.target)
+    }
 }
 
 spec fn is_goal_of(goal: SkillGoal, skill: Name, targets: [SkillTarget], overall: Goal) -> Bool {
