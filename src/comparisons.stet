@@ -2,7 +2,8 @@
 //
 // Each keeps only its latest report. So a slow reader skips some progress, and can't make the
 // server hold more.
-import ./protocol { Problem, Report, Status }
+import ./protocol { Problem }
+import ./report { Report, Status }
 import ./trial { Trial }
 
 const max_comparisons = 64

@@ -1,21 +1,9 @@
 // What one roster's days say about it, over all callers and for each skill and period.
-import json { Json }
-import ./evidence { Estimate, Evidence, Fraction, Verdict, is_share_of, on_time_share }
+import ./evidence { Evidence, Verdict }
 import ./forecast { Caller, minutes }
 import ./plan { Plan }
-import ./request { PeriodMinutes }
 import ./routing { Outcome }
 import ./tally { Count, Tally, is_counted }
-
-pub data SkillStanding is Json {
-  skill: Text,
-  verdict: Verdict?,
-  on_time: Estimate?,
-  calls: Tally,
-  periods: List<Period>?,
-}
-
-pub data Period { start_minute: Int, share: Fraction?, calls: Tally }
 
 pub type SkillScore { pub readonly evidence: Evidence, pub readonly periods: List<Tally> }
   claim every count: Count {
@@ -229,66 +217,4 @@ table both(first: Verdict, second: Verdict) -> Verdict {
   _      | :below => :below
   :above | :above => :above
   _      | _      => :too_close
-}
-
-pub fn Score.skill_standings(self, plan: Plan) -> List<SkillStanding> {
-  claim result.size == @skills.size
-  claim if @fits(plan) {
-    every i, standing in result { shows(standing, @skills[i], plan, i) }
-  }
-
-  claim every count: Count {
-    result.sum(standing => standing.calls.get(count)) == total_of(@skills, count)
-  }
-
-  claim every standing in result { standing.periods_add_up() }
-
-  List.filled_by(@skills.size, i => SkillStanding {
-    skill: plan.forecast.demand[i].skill,
-    verdict: plan.skills[i].target.map(target => @skills[i].evidence.verdict(target)),
-    on_time: @skills[i].evidence.estimate(),
-    calls: @skills[i].evidence.total,
-    periods: plan.period_minutes.map(length => periods_of(@skills[i].periods, length)),
-  })
-}
-
-pub spec fn SkillStanding.periods_add_up(self) -> Bool {
-  periods = @periods else return true
-  every count: Count {
-    @calls.get(count) == periods.sum(period => period.calls.get(count))
-  }
-}
-
-pub spec fn shows(standing: SkillStanding, score: SkillScore, plan: Plan, skill: Int) -> Bool {
-  0 <= skill < plan.skills.size
-    and standing.skill == plan.forecast.demand[skill].skill
-    and standing.calls == score.evidence.total
-    and standing.on_time == score.evidence.estimate()
-    and standing.verdict == plan.skills[skill].target.map(target => score.evidence.verdict(target))
-    and match plan.period_minutes {
-      none => standing.periods is none
-      some(length) =>
-        standing.periods is some(periods) and are_periods_of(periods, score.periods, length)
-    }
-}
-
-spec fn are_periods_of(periods: [Period], tallies: [Tally], length: Int) -> Bool {
-  periods.size == tallies.size and every at, period in periods {
-    period.start_minute == at * length
-      and period.calls == tallies[at]
-      and is_share_of(period.share, period.calls)
-  }
-}
-
-fn periods_of(tallies: [Tally], length: PeriodMinutes) -> List<Period> {
-  claim are_periods_of(result, tallies, length)
-  claim every count: Count {
-    result.sum(period => period.calls.get(count)) == tallies.sum(tally => tally.get(count))
-  }
-
-  List.filled_by(tallies.size, at => Period {
-    start_minute: at * length,
-    share: on_time_share(tallies[at]),
-    calls: tallies[at],
-  })
 }

@@ -1,4 +1,5 @@
-import ./request { Comparison, SkillTarget }
+import ./report { skill_standings }
+import ./request { Comparison, PeriodMinutes, SkillTarget }
 import ./samples { three_lines }
 
 fn caller(arrival: Int, skill: Size) -> Caller {
@@ -17,7 +18,7 @@ test "a period includes its start and not its end, and the last may be shorter" 
     :still_waiting,
   ]
 
-  skills = Score(plan).with_day(plan, callers, outcomes).skill_standings(plan)
+  skills = skill_standings(Score(plan).with_day(plan, callers, outcomes), plan)
   periods = skills[0].periods else panic("they were asked for")
   expect periods.map(period => (period.start_minute, period.calls.offered, period.share))
     == [(0, 2, some(0.5)), (25, 2, some(1)), (50, 2, some(0))]
@@ -50,7 +51,7 @@ test "each skill and period has the counts that are found by picking out its cal
     for at, who in callers { calls.push((who, outcomes[at])) }
   }
 
-  skills = score.skill_standings(plan)
+  skills = skill_standings(score, plan)
   expect skills.map(skill => skill.skill) == ["tech", "sales", "legal"]
   for i, seconds in [20, 90, 20] {
     var expected = List<(Int, Tally)>()

@@ -9,7 +9,8 @@ import ./closing { max_stall }
 import ./comparisons { Comparisons, LastStatus }
 import ./headroom { Headroom }
 import ./plan { Plan }
-import ./protocol { Problem, Reply, Report, Submission, max_line_size }
+import ./protocol { Problem, Reply, Submission, max_line_size }
+import ./report { Report }
 import ./trial { Trial }
 import ./workers { OpenComparisons }
 

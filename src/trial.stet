@@ -1,26 +1,18 @@
 // Runs a comparison day by day, and spends each day only on the rosters that are still too close.
-import json { Json }
-import ./evidence { Estimate, Evidence, Target, Verdict }
+import ./evidence { Evidence }
 import ./forecast { Caller, Forecast, Milliseconds, is_in_order, minutes }
 import ./headcount { count_stints }
 import ./plan { Plan, Staffing }
 import ./routing { Crew }
-import ./score { Score, SkillStanding, is_comparable, shows }
-import ./tally { Count, Tally }
-
-// It has `overall_verdict` and `skills` only if the client asked for a result by skill.
-pub data Standing is Json {
-  name: Text,
-  verdict: Verdict,
-  days: Size,
-  on_time: Estimate?,
-  calls: Tally,
-  overall_verdict: Verdict?,
-  skills: Frozen<List<SkillStanding>>?,  // This may take a megabyte, and reports are often copied.
-}
+import ./score { Score }
+import ./tally { Tally }
 
 // `scores` has an item for each of the plan's rosters.
-pub type Trial { plan: Frozen<Plan>, pub readonly days: Size = 0, scores: List<Score> }
+pub type Trial {
+  pub readonly plan: Frozen<Plan>,
+  pub readonly days: Size = 0,
+  pub readonly scores: List<Score>,
+}
   claim @scores.size == @plan.rosters.size
   claim every each in @scores { each.fits(@plan) and each.adds_up(@plan) }
   claim @days <= @plan.max_days
@@ -50,7 +42,7 @@ spec fn has_own_counts(score: Score, plan: Plan, roster: Staffing) -> Bool {
 }
 
 // A roster's own counts after this many days. Skill targets and periods have no part in them.
-spec fn own_counts(
+pub spec fn own_counts(
   forecast: Forecast,
   seed: Int,
   crews: [Crew],
@@ -195,79 +187,4 @@ fn scoring_effort(plan: Plan) -> Int { plan.skills.size * (4 + plan.periods()) }
 // Returns about how many bytes the skills take in one list of standings, with the longest names.
 pub fn Trial.memory_for_skills(self) -> Size {
   @plan.rosters.size * @plan.skills.size * (320 + 64 * @plan.periods())
-}
-
-pub fn Trial.standings(self) -> List<Standing> {
-  claim result.size == @plan.rosters.size
-  claim every i, standing in result {
-    standing.name == @plan.rosters[i].name
-      and standing.days == @scores[i].overall.days
-      and standing.calls == @scores[i].overall.total
-      and standing.on_time == @scores[i].overall.estimate()
-      and standing.verdict == @scores[i].verdict(@plan)
-  }
-
-  claim every i, standing in result {
-    if not @plan.is_by_skill() {
-      standing.overall_verdict is none and standing.skills is none
-    } else {
-      standing.overall_verdict == @scores[i].overall.verdict(@plan.target)
-        and standing.skills is some(skills)
-        and skills.value.size == @plan.skills.size
-        and every k, skill in skills.value { shows(skill, @scores[i].skills[k], @plan, k) }
-    }
-  }
-
-  claim every standing in result {
-    if standing.verdict is :above { meets_targets(standing, @plan) }
-  }
-
-  claim every standing in result { parts_add_up(standing, @plan) }
-  claim every i, standing in result {
-    standing.calls == own_counts(
-      @plan.forecast,
-      @plan.seed,
-      @plan.rosters[i].crews,
-      @plan.max_wait,
-      standing.days,
-    )
-  }
-
-  is_by_skill = @plan.is_by_skill()
-  List.filled_by(@scores.size, i => Standing {
-    name: @plan.rosters[i].name,
-    verdict: @scores[i].verdict(@plan),
-    days: @scores[i].overall.days,
-    on_time: @scores[i].overall.estimate(),
-    calls: @scores[i].overall.total,
-    overall_verdict: if is_by_skill { @scores[i].overall.verdict(@plan.target) } else { none },
-    skills: if is_by_skill { Frozen.of(@scores[i].skill_standings(@plan)) } else { none },
-  })
-}
-
-// Each range that the client is shown is clear of its target, and so are the calls that were
-// counted.
-spec fn meets_targets(standing: Standing, plan: Plan) -> Bool {
-  meets(standing.on_time, standing.calls, plan.target) and every k, goal in plan.skills {
-    if goal.target is some(target) {
-      standing.skills is some(skills)
-        and skills.value.get(k) is some(skill)
-        and meets(skill.on_time, skill.calls, target)
-    }
-  }
-}
-
-spec fn meets(estimate: Estimate?, calls: Tally, target: Target) -> Bool {
-  estimate is some(range)
-    and range.low > target
-    and calls.on_time * 10_000 > target.units * calls.offered
-}
-
-spec fn parts_add_up(standing: Standing, plan: Plan) -> Bool {
-  skills = standing.skills else return not plan.is_by_skill()
-  (every skill in skills.value { skill.periods_add_up() }) and every count: Count {
-    if is_comparable(count, plan) {
-      standing.calls.get(count) == skills.value.sum(skill => skill.calls.get(count))
-    }
-  }
 }

@@ -1,4 +1,6 @@
+import ./evidence { Target }
 import ./forecast { Demand, Forecast, Name }
+import ./report { standings_of }
 import ./request { Comparison, Goal, PeriodMinutes, SkillTarget }
 import ./samples { first_shift, help_desk, three_lines }
 
@@ -16,7 +18,7 @@ test "clear rosters stop early, and the close one runs to the limit" {
   }
 
   trial = finished(comparison)
-  [few, close, many] = trial.standings() else panic("there are three rosters")
+  [few, close, many] = standings_of(trial) else panic("there are three rosters")
   expect few.verdict is :below and few.days < 30
   expect many.verdict is :above and many.days == 62
   expect close.verdict is :too_close and close.days == 300
@@ -26,28 +28,28 @@ test "clear rosters stop early, and the close one runs to the limit" {
 test "a trial ends on the day of its last verdict" {
   trial = finished(help_desk([0, 9]))
   expect trial.is_settled()
-  expect trial.days == trial.standings()[1].days
-  expect trial.standings()[0].calls.answered == 0
+  expect trial.days == standings_of(trial)[1].days
+  expect standings_of(trial)[0].calls.answered == 0
 }
 
 test "the least effort runs one day, and a trial that is over stays as it is" {
   var trial = Trial(Plan(Comparison { ..help_desk([3]), max_days: 3 }))
   for days in [1, 2, 3, 3] {
     trial = trial.advanced(1)
-    expect trial.days == days and trial.standings()[0].days == days
+    expect trial.days == days and standings_of(trial)[0].days == days
     expect trial.is_over() == (days == 3)
   }
 }
 
 test "a roster's result doesn't depend on its rivals or on the pauses" (seed: Int) {
-  together = finished(Comparison { ..help_desk([1, 3, 9]), seed, max_days: 40 }).standings()
-  alone = finished(Comparison { ..help_desk([3]), seed, max_days: 40 }, effort: 1).standings()
+  together = standings_of(finished(Comparison { ..help_desk([1, 3, 9]), seed, max_days: 40 }))
+  alone = standings_of(finished(Comparison { ..help_desk([3]), seed, max_days: 40 }, effort: 1))
   expect together[1] == alone[0]
 }
 
 test "each roster has met all the callers of its days" {
   comparison = help_desk([1, 3, 9])
-  for standing in finished(comparison).standings() {
+  for standing in standings_of(finished(comparison)) {
     daily = List.filled_by(standing.days, day => comparison.forecast.callers(1, day).size)
     expect standing.calls.offered == daily.sum()
   }
@@ -68,7 +70,7 @@ test "a steady day agrees with queueing theory" {
     ],
   }
 
-  calls = finished(comparison).standings()[0].calls
+  calls = standings_of(finished(comparison))[0].calls
   expect (F64(calls.on_time) / F64(calls.offered) - 0.5830).abs() < 0.007
   expect (F64(calls.hung_up) / F64(calls.offered) - 0.0834).abs() < 0.002
 }
@@ -110,7 +112,7 @@ test "a roster runs until it clearly meets every target, or clearly misses one" 
     max_days: 100,
   }
 
-  standing = finished(comparison).standings()[0]
+  standing = standings_of(finished(comparison))[0]
   skills = standing.skills else panic("they were asked for")
   own = [standing.overall_verdict] + skills.value.map(skill => skill.verdict)
   expect "{standing.verdict.name}: {own.filter_map(each => each?.name).join(" ")}" == verdicts
@@ -124,8 +126,8 @@ test "over the same days, skill targets and periods leave a roster's own counts 
   plain = Comparison { ..three_lines([2, 3]), seed, max_days: 3 }
   target = SkillTarget { skill: "sales", share: 0.5, within_seconds: 90 }
   detailed = Comparison { ..plain, skill_targets: [target], period_minutes: length }
-  expect finished(detailed).standings().map(each => (each.days, each.calls))
-    == finished(plain).standings().map(each => (each.days, each.calls))
+  expect standings_of(finished(detailed)).map(each => (each.days, each.calls))
+    == standings_of(finished(plain)).map(each => (each.days, each.calls))
 }
 
 // Nobody waits, and the agents all leave after 3 of the 60 minutes, so each share is exactly 5%.

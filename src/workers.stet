@@ -6,7 +6,7 @@ import shared_state { SharedState }
 import tasks
 import ./comparisons { Comparisons, Job, Ticket }
 import ./headroom { Headroom }
-import ./protocol { Report }
+import ./report { Report }
 import ./trial { Trial }
 
 // This takes about a tenth of a second.

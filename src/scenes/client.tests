@@ -6,10 +6,9 @@ import net
 import server/scenarios { wait, write_bytes }
 import /src/evidence { Estimate }
 import /src/main
-import /src/protocol { Code, Reference, Reply, Report, Request, Submission }
+import /src/protocol { Code, Reference, Reply, Request, Submission }
+import /src/report { Period, Report, SkillStanding, Standing }
 import /src/request { Comparison }
-import /src/score { Period, SkillStanding }
-import /src/trial { Standing }
 
 pub fn with_server(scene: fn()) {
   scenarios.run(main.main, settings: ["--listen", "127.0.0.1:8090"], scene)

@@ -1,10 +1,9 @@
 // Results that cut the day into periods.
 import server/scenarios
 import /src/forecast { Demand, Forecast }
-import /src/protocol { Report }
+import /src/report { Period, Report, SkillStanding }
 import /src/request { Comparison, PeriodMinutes, SkillTarget }
 import /src/samples { first_shift, help_desk, morning }
-import /src/score { Period, SkillStanding }
 import /src/tally { Tally }
 import ./client { compare, outcome, periods_of, run, send, skills_of, with_server }
 

@@ -2,9 +2,10 @@
 import tasks
 import server/scenarios
 import /src/plan { Plan }
+import /src/report { Standing, standings_of }
 import /src/request { Comparison }
 import /src/samples { endless, help_desk }
-import /src/trial { Standing, Trial }
+import /src/trial { Trial }
 import ./client { cancel, compare, outcome, periods_of, send, skills_of, with_server }
 
 with scenarios
@@ -24,7 +25,7 @@ fn comparison_of_step(at: Size) -> Comparison {
 fn standings_after(days: Size, comparison: Comparison) -> List<Standing> {
   var trial = Trial(Plan(comparison))
   for _ in 0..days { trial = trial.advanced(1) }
-  trial.standings()
+  standings_of(trial)
 }
 
 // Sends the requests between pauses in one write, and returns all the replies.

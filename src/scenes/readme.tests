@@ -1,7 +1,7 @@
 // The examples and the figures that README.md gives.
 import json
 import server/scenarios
-import /src/protocol { Report }
+import /src/report { Report }
 import /src/request { Comparison, Roster, ShiftEntry }
 import /src/samples { morning_file, quarter_hours }
 import ./client { is_about, outcome, run, send, skills_of, with_server }

@@ -2,9 +2,9 @@
 import server/scenarios
 import /src/evidence { Verdict }
 import /src/forecast { Demand, Forecast, Name }
+import /src/report { Standing }
 import /src/request { Comparison, SkillTarget }
 import /src/samples { help_desk, morning }
-import /src/trial { Standing }
 import ./client { is_about, run, skills_of, with_server }
 
 with scenarios
