@@ -6,9 +6,8 @@ import cli
 import net
 import tasks
 import server/listener
-import ./headroom { Headroom, Promises }
+import ./memory { Headroom, Promises, Workspaces }
 import ./talk
-import ./workers
 
 data Options is cli.Cli {
   listen: net.Address,  // where clients connect
@@ -17,7 +16,7 @@ data Options is cli.Cli {
 // The exit code is 2 for a bad option, and 1 for any other failure.
 fn main() {
   Options { listen: address } = cli.read<Options>("staffing-trials")
-  with workers.Workspaces = workers.new_workspaces(), Headroom = Promises() {
+  with Workspaces = memory.new_workspaces(), Headroom = Promises() {
     has_listened = listener.serve(
       address.host,
       address.port,

@@ -3,11 +3,10 @@
 import net
 import shared_state
 import tasks
-import server/config
 import server/listener
 import ./closing { max_stall }
 import ./comparisons { Comparisons, LastStatus }
-import ./headroom { Headroom }
+import ./memory
 import ./plan { Plan }
 import ./protocol { Problem, Reply, Submission, max_line_size }
 import ./report { Report }
@@ -25,7 +24,7 @@ pub const options: listener.Options = listener.Options {
   close_wait: max_stall,  // A client may still be sending while it reads what its system has.
   shutdown_timeout: 4s,
   files_per_connection: 0,
-  memory_per_connection: max_line_size,
+  memory_per_connection: memory.per_connection,
 }
 
 pub fn handle_connection(edit connection: listener.Connection) {
@@ -145,7 +144,7 @@ fn answer(edit connection: listener.Connection, line: [u8], changed: tasks.Notif
 
 fn start(submission: Submission, changed: tasks.Notify) {
   Submission { id, comparison } = submission
-  if not config.has_memory_for_growth((workers.working_memory() else 0) + Headroom.total()) {
+  if not memory.has_room_for_comparison() {
     fail Problem { id, code: :busy, message: "the server is short of memory" }
   }
 

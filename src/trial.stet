@@ -183,8 +183,3 @@ fn setup_effort(roster: Staffing) -> Int {
 
 // Judging a skill takes about as long as serving a few callers, and adding up a period takes less.
 fn scoring_effort(plan: Plan) -> Int { plan.skills.size * (4 + plan.periods()) }
-
-// Returns about how many bytes the skills take in one list of standings, with the longest names.
-pub fn Trial.memory_for_skills(self) -> Size {
-  @plan.rosters.size * @plan.skills.size * (320 + 64 * @plan.periods())
-}

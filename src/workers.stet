@@ -1,11 +1,10 @@
 // Runs a connection's comparisons side by side. The simulation itself runs on helper threads.
 import cores
-import runtime
 import semaphore { Semaphore }
 import shared_state { SharedState }
 import tasks
 import ./comparisons { Comparisons, Job, Ticket }
-import ./headroom { Headroom }
+import ./memory { Headroom, Workspaces }
 import ./report { Report }
 import ./trial { Trial }
 
@@ -15,20 +14,6 @@ const effort_per_report = 2_000_000
 // Each connection provides its own of both.
 pub shared port OpenComparisons = SharedState<Comparisons>
 shared port Turns = Semaphore
-
-// All connections share this one, which has a permit for each turn that fits in memory.
-pub shared port Workspaces = Semaphore
-
-const memory_per_turn = 32 << 20
-
-// The part of the process's memory that is kept for simulating. Whichever task asks for memory when
-// there's none left is stopped, and that could be somebody else's connection.
-pub fn working_memory() -> Int? { runtime.read(:memory_limit).map(limit => limit / 4) }
-
-pub fn new_workspaces() -> Semaphore {
-  memory = working_memory() else return Semaphore(tasks.unlimited)
-  Semaphore(max(memory / memory_per_turn, 1))
-}
 
 // Changes the connection's comparisons, and wakes the tasks that wait on `changed`.
 pub fn change<E>(changed: tasks.Notify, edit_comparisons: pure fn(edit Comparisons) fails E)
@@ -58,7 +43,7 @@ pub fn run(changed: tasks.Notify) {
 
 // Drops the work at once if the comparison is stopped, even partway through a turn.
 fn run_job(job: Job, changed: tasks.Notify) {
-  _room = Headroom.promise(job.trial.memory_for_skills())
+  _room = Headroom.promise(memory.for_skills(job.trial.plan))
   tasks.cancel_when(
     () => run_trial(job, changed),
     () => _ = changed.wait_until(() => not is_running(job.ticket)),
