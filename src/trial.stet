@@ -1,7 +1,7 @@
 // Runs a comparison day by day, and spends each day only on the rosters that are still too close.
+import ./effort
 import ./evidence { Evidence }
 import ./forecast { Caller, Forecast, Milliseconds, is_in_order, minutes }
-import ./headcount { count_stints }
 import ./plan { Plan, Staffing }
 import ./routing { Crew }
 import ./score { Score }
@@ -80,10 +80,9 @@ pub fn Trial.is_over(self) -> Bool {
   @is_settled() or @days == @plan.max_days
 }
 
-// Returns the trial after more days. It stops when the trial is over or about `effort` has been
-// spent, which counts the callers and agents that were simulated. The effort decides only when
-// there's a pause, and never changes a result.
-pub fn Trial.advanced(take self, effort: Int) -> Trial {
+// Returns the trial after more days. It stops when the trial is over or its effort has reached
+// `budget`.
+pub fn Trial.advanced(take self, budget: Int) -> Trial {
   claim identical(result.plan, old @plan)
 
   // A roster that stopped before the last turn ended is neither judged again nor played.
@@ -91,16 +90,16 @@ pub fn Trial.advanced(take self, effort: Int) -> Trial {
   claim before play(_, _, score, _) { score.overall.days >= old @days }
 
   // Each turn gets somewhere, so a trial takes at most `max_days` of them.
-  claim if effort > 0 and not (old self).is_over() {
+  claim if budget > 0 and not (old self).is_over() {
     result.days > old @days
   } else {
     identical(result, old self)
   }
 
   var spent = 0
-  while spent < effort and not @is_over() {
+  while spent < budget and not @is_over() {
     invariant if @days > old @days {
-      effort > 0 and not (old self).is_over()
+      budget > 0 and not (old self).is_over()
     } else {
       spent == 0 and identical(self, old self)
     }
@@ -135,7 +134,7 @@ fn Trial.run_day(edit self) -> Int {
   }
 
   callers = @plan.forecast.callers(@plan.seed, @days)
-  var effort = callers.size + @plan.forecast.demand.size * @plan.forecast.intervals()
+  var spent = effort.to_draw(@plan, callers.size)
   for i, roster in @plan.rosters {
     invariant @scores.size == @plan.rosters.size
     invariant every k in i..@scores.size { @scores[k] == (old @scores)[k] }
@@ -154,11 +153,11 @@ fn Trial.run_day(edit self) -> Int {
 
     if has_verdict(@scores[i], @plan, @days) { continue }
     @scores[i] = play(@plan, roster, @scores[i], callers)
-    effort += callers.size + setup_effort(roster) + scoring_effort(@plan)
+    spent += effort.to_play(@plan, roster, callers.size)
   }
 
   @days += 1
-  effort
+  spent
 }
 
 // Returns the roster's score after one more day.
@@ -173,13 +172,3 @@ fn play(plan: Plan, roster: Staffing, before: Score, callers: [Caller]) -> Score
   outcomes = routing.serve(roster.crews, callers, minutes(plan.forecast.open_minutes()))
   before.with_day(plan, callers, outcomes)
 }
-
-fn setup_effort(roster: Staffing) -> Int {
-  roster.crews.sum(crew => {
-    counts = crew.headcount.agents
-    1 + crew.shifts.sum(shift => 1 + shift.agents) + counts.size + count_stints(counts)
-  })
-}
-
-// Judging a skill takes about as long as serving a few callers, and adding up a period takes less.
-fn scoring_effort(plan: Plan) -> Int { plan.skills.size * (4 + plan.periods()) }

@@ -4,9 +4,9 @@ import ./report { standings_of }
 import ./request { Comparison, Goal, PeriodMinutes, SkillTarget }
 import ./samples { first_shift, help_desk, three_lines }
 
-fn finished(comparison: Comparison, effort: Int = 10_000) -> Trial {
+fn finished(comparison: Comparison, budget: Int = 10_000) -> Trial {
   var trial = Trial(Plan(comparison))
-  while not trial.is_over() { trial = trial.advanced(effort) }
+  while not trial.is_over() { trial = trial.advanced(budget) }
   trial
 }
 
@@ -43,7 +43,7 @@ test "the least effort runs one day, and a trial that is over stays as it is" {
 
 test "a roster's result doesn't depend on its rivals or on the pauses" (seed: Int) {
   together = standings_of(finished(Comparison { ..help_desk([1, 3, 9]), seed, max_days: 40 }))
-  alone = standings_of(finished(Comparison { ..help_desk([3]), seed, max_days: 40 }, effort: 1))
+  alone = standings_of(finished(Comparison { ..help_desk([3]), seed, max_days: 40 }, budget: 1))
   expect together[1] == alone[0]
 }
 

@@ -4,12 +4,10 @@ import semaphore { Semaphore }
 import shared_state { SharedState }
 import tasks
 import ./comparisons { Comparisons, Job, Ticket }
+import ./effort
 import ./memory { Headroom, Workspaces }
 import ./report { Report }
 import ./trial { Trial }
-
-// This takes about a tenth of a second.
-const effort_per_report = 2_000_000
 
 // Each connection provides its own of both.
 pub shared port OpenComparisons = SharedState<Comparisons>
@@ -74,7 +72,7 @@ fn take_turn(trial: Trial) -> Trial? {
     Turns,
     () => semaphore.with_permit(
       Workspaces,
-      () => cores.compute(() => trial.advanced(effort_per_report)),
+      () => cores.compute(() => trial.advanced(effort.per_turn)),
     ),
   ) catch _ {
     none
