@@ -6,6 +6,7 @@ import cli
 import net
 import tasks
 import server/listener
+import ./closing
 import ./memory { Headroom, Promises, Workspaces }
 import ./talk
 
@@ -23,7 +24,7 @@ fn main() {
       talk.options,
       port => Console.line("listening on {address.line_with_port(port)}"),
       connection => talk.handle_connection(edit connection),
-      talk.send_goodbye,
+      closing.send_goodbye,
     )
     if not has_listened { tasks.quit(1) }
   }

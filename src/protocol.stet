@@ -22,9 +22,12 @@ pub type Code = bad_line | invalid | id_in_use | not_running | busy | full | idl
 
 pub fn Reply.line(self) -> Text { "{json.encode(self)}\n" }
 
-pub fn parse_request(line: [u8]) -> Request fails Problem {
+// A line with no id to refuse it by. It may come from a client that speaks some other protocol.
+pub data BadLine { message: Text }
+
+pub fn parse_request(line: [u8]) -> Request fails BadLine | Problem {
   Reference { id } = json.decode<Reference>(line) catch e {
-    fail Problem { code: :bad_line, message: e.public_message() }
+    fail BadLine { message: e.public_message() }
   }
 
   json.decode_strict<Request>(line) catch e {

@@ -1,28 +1,22 @@
-// Handles one connection. Only this task writes to the socket, so replies never run into each
-// other.
-import net
+// Answers one connection's requests, until closing.stet ends it. The workers never write to the
+// socket, so replies don't run into each other.
 import shared_state
 import tasks
 import server/listener
-import ./closing { max_stall }
-import ./comparisons { Comparisons, LastStatus }
+import ./closing { Ending, last_requests_time, max_shutdown_time, max_silence, max_stall }
+import ./comparisons { Comparisons }
 import ./memory
 import ./plan { Plan }
-import ./protocol { Problem, Reply, Submission, max_line_size }
-import ./report { Report }
+import ./protocol { BadLine, Problem, Reply, Submission, max_line_size }
+import ./sending { has_open_comparisons, has_unsent_reports, send_reports }
 import ./trial { Trial }
 import ./workers { OpenComparisons }
-
-const max_silence = 60s
-
-// How long a shutdown goes on answering the requests that have arrived.
-const last_requests_time = 500ms
 
 pub const options: listener.Options = listener.Options {
   read_timeout: max_silence,
   write_timeout: max_stall,
   close_wait: max_stall,  // A client may still be sending while it reads what its system has.
-  shutdown_timeout: 4s,
+  shutdown_timeout: max_shutdown_time,
   files_per_connection: 0,
   memory_per_connection: memory.per_connection,
 }
@@ -45,66 +39,12 @@ fn serve(edit connection: listener.Connection, changed: tasks.Notify) {
   claim before closing.deliver(_) { last has_open_comparisons returned false }
   claim if succeeds { closing.deliver returned _ }
 
-  goodbye: Problem? = {
-    serve_requests(edit connection, changed) catch listener.EndReason.closed {
-      finish_comparisons(edit connection, changed)
-    }
-
-    none
-  } catch failure {
-    match failure {
-      Problem(problem) => problem
-      listener.EndReason(reason) => {
-        if reason is :draining { stop_comparisons(edit connection, changed, :shutdown) }
-        if reason is :draining | :aborted { fail reason }
-        goodbye_for(reason)
-      }
-    }
-  }
-
-  socket = connection.socket
-  tasks.cancel_when(
-    () => {
-      stop_comparisons(edit connection, changed, :disconnected)
-      if goodbye is some(problem) { connection.send(Reply.error(problem).line()) }
-      closing.deliver(edit connection)
-    },
-    () => closing.discard_input(socket),
-  )
+  ending = serve_requests(edit connection, changed)
+  closing.close(edit connection, changed, ending)
 }
 
-// Ends the running comparisons, and sends the results that they have so far.
-fn stop_comparisons(
-  edit connection: listener.Connection,
-  changed: tasks.Notify,
-  status: LastStatus,
-) {
-  claim if fails { fails :aborted } else { last has_open_comparisons returned false }
-
-  workers.change(changed, comparisons => comparisons.stop_all(status))
-  while has_open_comparisons() {
-    as_cleanup(() => {
-      send_reports(edit connection)
-      connection.flush()
-    }) catch _ {
-      fail listener.EndReason.aborted
-    }
-  }
-}
-
-// A client that has closed its sending side may still be reading. If it's gone altogether, one of
-// the next reports fails to send, and that ends the work.
-fn finish_comparisons(edit connection: listener.Connection, changed: tasks.Notify) {
-  while has_open_comparisons() {
-    if listener.is_draining() { fail listener.EndReason.draining }
-
-    // A shutdown doesn't end this wait.
-    _ = connection.wait_for(changed, 250ms, has_unsent_reports)
-    send_reports(edit connection)
-  }
-}
-
-fn serve_requests(edit connection: listener.Connection, changed: tasks.Notify) {
+// Answers requests and sends reports, and returns the reason that it had to stop.
+fn serve_requests(edit connection: listener.Connection, changed: tasks.Notify) -> Ending {
   // The listener counts silence from the last input, but a client that is waiting for results has
   // no reason to speak. So it's counted here, from the end of the last comparison.
   connection.idle_timeout = forever
@@ -112,19 +52,27 @@ fn serve_requests(edit connection: listener.Connection, changed: tasks.Notify) {
   loop {
     // A read only tells of a shutdown if it has to wait between requests, which it may never do.
     if draining_since is some(since) {
-      if Clock.monotonic() - since > last_requests_time { fail listener.EndReason.draining }
+      if Clock.monotonic() - since > last_requests_time { return :shutdown }
     } else if listener.is_draining() {
       draining_since = Clock.monotonic()
     }
 
-    send_reports(edit connection)
-    if not has_open_comparisons() { wait_for_request(edit connection, changed) }
-    line = connection.read_line_or(max_line_size, changed, has_unsent_reports) else continue
-    answer(edit connection, line, changed) catch Problem(problem) {
-      // A line with no id may come from a client that speaks some other protocol.
-      if problem.id is none { fail problem }
-      connection.send(Reply.error(problem).line())
+    serve_next(edit connection, changed) catch failure {
+      match failure {
+        BadLine(line) => return :bad_line(line.message)
+        listener.EndReason(reason) => return Ending.of(reason)
+      }
     }
+  }
+}
+
+// Sends the reports that are waiting, and then answers one request, unless more reports come first.
+fn serve_next(edit connection: listener.Connection, changed: tasks.Notify) {
+  send_reports(edit connection)
+  if not has_open_comparisons() { wait_for_request(edit connection, changed) }
+  line = connection.read_line_or(max_line_size, changed, has_unsent_reports) else return
+  answer(edit connection, line, changed) catch Problem(problem) {
+    connection.send(Reply.error(problem).line())
   }
 }
 
@@ -153,47 +101,4 @@ fn start(submission: Submission, changed: tasks.Notify) {
   }
 
   workers.change(changed, comparisons => comparisons.add(id, trial))
-}
-
-fn send_reports(edit connection: listener.Connection) {
-  claim if succeeds {
-    last take_reports returned reports and listener.Connection.send.calls.size == reports.size
-  }
-
-  claim before listener.Connection.send(_, line) {
-    last take_reports returned reports
-      and reports.get(listener.Connection.send.calls.size) is some(report)
-      and line == Reply.result(report.as_sent()).line().bytes
-  }
-
-  for report in take_reports() { connection.send(Reply.result(report.as_sent()).line()) }
-
-  connection.mark_idle()
-}
-
-fn take_reports() -> List<Report> {
-  shared_state.change(OpenComparisons, (comparisons, _) => comparisons.take_unsent())
-}
-
-fn has_open_comparisons() -> Bool {
-  shared_state.read(OpenComparisons, comparisons => not comparisons.is_empty())
-}
-
-fn has_unsent_reports() -> Bool {
-  shared_state.read(OpenComparisons, comparisons => comparisons.has_unsent())
-}
-
-// The listener calls this for a client that it has no room for, and when handle_connection fails.
-pub fn send_goodbye(socket: net.Conn, reason: listener.EndReason) {
-  if goodbye_for(reason) is some(problem) { _ = Net.write(socket, Reply.error(problem).line()) }
-}
-
-fn goodbye_for(reason: listener.EndReason) -> Problem? {
-  match reason {
-    :full => Problem { code: :full, message: "the server has no room for this connection" }
-    :idle => Problem { code: :idle, message: "the connection was silent for too long" }
-    :draining => Problem { code: :shutdown, message: "the server is shutting down" }
-    :too_long => Problem { code: :bad_line, message: "a line is over {max_line_size} bytes" }
-    :stopped(_) | :closed | :aborted => none
-  }
 }
