@@ -185,8 +185,6 @@ pub fn Comparisons.cancel(edit self, id: Str) fails Problem {
 
 // Returns the reports to send, and forgets the comparisons that have ended.
 pub fn Comparisons.take_unsent(edit self) -> List<Report> {
-  claim every before in old @open { before.is_sent or result.has(before.latest.value) }
-  claim every kept in @open { kept.is_sent and kept.latest.status is :running }
   claim result == (old @open).filter(entry => not entry.is_sent).map(entry => entry.latest.value)
   claim identical(
     @open,

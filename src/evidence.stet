@@ -64,13 +64,8 @@ pub fn Evidence.verdict(self, target: Target) -> Verdict {
 
 // Returns none until somebody has called.
 pub fn Evidence.estimate(self) -> Estimate? {
-  claim (result is none) == (@total.offered == 0)
+  claim is_share_of(result?.share, @total)
   claim if result is some(range) { 0 <= range.low <= range.share <= range.high <= 1 }
-
-  // The share is of all callers, to the nearest ten-thousandth.
-  claim if result is some(range) {
-    2 * (range.share.units * @total.offered - 10_000 * @total.on_time).abs() <= @total.offered
-  }
 
   Estimate {
     share: try on_time_share(@total),

@@ -42,12 +42,6 @@ pub fn Tally.new() -> Tally { Tally {} }
 
 // A call is on time if it was answered after a wait of at most `max_wait`.
 pub fn Tally.of(outcomes: [Outcome], max_wait: Milliseconds) -> Tally {
-  claim result.offered == outcomes.size
-  claim result.answered == outcomes.count(outcome => outcome is :answered(_, _))
-  claim result.on_time
-    == outcomes.count(outcome => outcome is :answered(_, wait) and wait <= max_wait)
-  claim result.hung_up == outcomes.count(outcome => outcome is :hung_up)
-  claim result.still_waiting == outcomes.count(outcome => outcome is :still_waiting)
   claim every count: Count {
     result.get(count) == outcomes.count(outcome => is_counted(outcome, count, max_wait))
   }
@@ -74,10 +68,6 @@ pub fn Tally.sum(parts: [Tally]) -> Tally {
 }
 
 pub fn Tally.plus(self, other: Tally) -> Tally {
-  claim result.offered == @offered + other.offered
-  claim result.answered == @answered + other.answered
-  claim result.on_time == @on_time + other.on_time
-  claim result.hung_up == @hung_up + other.hung_up
   claim every count: Count { result.get(count) == @get(count) + other.get(count) }
 
   Tally {
