@@ -27,7 +27,8 @@ pub fn change<E>(changed: tasks.Notify, edit_comparisons: pure fn(edit Compariso
 pub fn run(changed: tasks.Notify) {
   with Turns = Semaphore(cores.count()) {
     tasks.workers(
-      max_tasks: tasks.unlimited,  // `Calls` has the limit, and a full pool would log a warning.
+      // `Comparisons` has the limit, and a full pool would log a warning.
+      max_tasks: tasks.unlimited,
       () => changed.wait_for_item(
         () => shared_state.change(OpenComparisons, (comparisons, _) => comparisons.take_job())
       ),
