@@ -1,17 +1,21 @@
 # Support Staffing Trials
 
-A TCP server that tells you which support rosters meet a target such as "80% of calls answered within 20 seconds". It simulates days of arrivals, waiting and hang-ups, plays every roster against the same callers, and streams the results. A roster stops once it's clearly above or below the target, and the close ones keep running.
+This server is for account managers who have to quote how many agents a client's phone lines will need. Their tool sends it a forecast of the calls, several rosters, and a target such as "80% of calls answered within 20 seconds". The server says which rosters meet the target.
 
-## Run it
+It does that by simulating days of arrivals, waiting and hang-ups. Every roster faces the same callers, and the results stream back over TCP. A roster stops once it's clearly above or below the target, and the close ones keep running.
+
+## Your first quote
+
+You need `stet` and Python 3. In this folder, build the server and start it:
 
     stet build
     tmp/main --listen 127.0.0.1:9000
 
-Then, in another terminal, compare the three rosters in [examples/morning.json](examples/morning.json):
+[examples/morning.json](examples/morning.json) has four hours of billing and tech calls, a target of 80% in 20 seconds, and three rosters. `lean` has 8 agents, `generous` has 15, and `peak cover` has 9, with 3 more for the two busiest hours. Send it from another terminal:
 
     python3 examples/ask.py 9000 examples/morning.json
 
-`lean` is found to be below the target after 20 days and `generous` above it after 50, while `peak cover` takes 318. The last reply is one line, shown here with only its first roster:
+Each line that it prints is a result so far, and the last line is the answer. It's shown here with only its first roster:
 
 ```json
 {"type":"result","id":"acme","status":"settled","days":318,"rosters":[
@@ -20,7 +24,13 @@ Then, in another terminal, compare the three rosters in [examples/morning.json](
    "calls":{"offered":9594,"answered":7713,"on_time":5395,"hung_up":1868,"still_waiting":13}}]}
 ```
 
-That's one share for everybody. [examples/by-skill.json](examples/by-skill.json) is the same morning, with a target for `tech` and the day cut in two:
+`lean` answers 56% of its calls on time, and is found to be `below` the target after 20 simulated days. `generous` is `above` it after 50 days. `peak cover` is closer, at 82%, so it takes 318 days to be found `above`. It's the smallest of the three that meets the target, so it's the one to quote.
+
+## Refining a quote
+
+### Targets for skills, and parts of the day
+
+The first quote has one share for all callers, which can hide a skill that is badly served. [examples/by-skill.json](examples/by-skill.json) is the same morning, with a target for `tech` and the day cut in two:
 
 ```json
 "skill_targets": [{"skill": "tech", "share": 0.8, "within_seconds": 20}],
@@ -44,6 +54,8 @@ Now `peak cover` is `below` after 42 days. It answers 82% of all calls on time, 
    "calls":{"offered":2862,"answered":2534,"on_time":1809,"hung_up":318,"still_waiting":10}}]}
 ```
 
+### A headcount for each interval
+
 If your planning tool gives a headcount for each interval, enter it as `headcounts`. Don't enter it as back-to-back shifts: separate shifts are different people, who start free while the last ones finish their calls, so 18 agents can pass a target that needs 22. [examples/headcounts.json](examples/headcounts.json) is the first morning again, with rosters like this one:
 
 ```json
@@ -57,11 +69,23 @@ It gets the same last result as the first example:
 
     python3 examples/ask.py 9000 examples/headcounts.json
 
+### Forecast the whole day
+
+Each day starts with every agent free and nobody waiting, since the server can't know what came before the forecast. So a forecast of the peak alone gives too few agents. Take 60 calls in each 15 minutes, with 300 seconds of handle time, 120 of patience and a target of 80% in 20 seconds. Sent one such interval, the server passes 19 agents at 86%. On the same calls all day they get 65%, and it takes 22. Send the whole day, and read the peak by `period_minutes`.
+
+[NOTES.md](NOTES.md) has the rest of how callers and agents are modeled.
+
+## Running the server
+
 The server saves nothing, and has no sign-in or TLS, so keep it on a network that you trust.
+
+It needs one option, `--listen HOST:PORT`. It exits with 2 if that's missing or isn't an address, and with 1 if it can't listen there, as when the port is in use.
+
+To stop it, send it SIGTERM or SIGINT (Ctrl-C). Each running comparison then ends as `shutdown` with its results so far, the `shutdown` error follows, and the server exits with 0.
 
 ## Protocol
 
-Each message is one line of JSON that ends in a newline. A request may have at most 1 MiB, but a result that has `skills` may be longer, so allow for 4 MiB. A request has a `type`, and an `id` of your choosing that its replies repeat. Ids and names are texts of 1 to 128 bytes. A connection may run 64 comparisons at once. Their replies are interleaved, so keep reading while you send.
+Each message is one line of JSON that ends in a newline, or in a carriage return and a newline. A request may have at most 1 MiB before that, but a result that has `skills` may be longer, so allow for 4 MiB. A request has a `type`, and an `id` of your choosing that its replies repeat. Ids and names are texts of 1 to 128 bytes. A connection may run 64 comparisons at once. Their replies are interleaved, so keep reading while you send.
 
 | Request | Replies |
 |-|-|
@@ -81,8 +105,6 @@ Each message is one line of JSON that ends in a newline. A request may have at m
 | `period_minutes` | Optional. Cuts the day into periods of 1 to 1,440 minutes from opening, of which the last may be shorter. Rosters times skills times periods may be at most 10,000 |
 | `max_days` | When to give up on close rosters: 2,000 by default, and at most 100,000 |
 | `seed` | Picks the callers. It's 1 by default, so the same request gets the same answer |
-
-Each day starts with every agent free and nobody waiting, since the server can't know what came before the forecast. So a forecast of the peak alone gives too few agents. Take 60 calls in each 15 minutes, with 300 seconds of handle time, 120 of patience and a target of 80% in 20 seconds. Sent one such interval, the server passes 19 agents at 86%. On the same calls all day they get 65%, and it takes 22. Send the whole day, and read the peak by `period_minutes`.
 
 A `patience_seconds` of 0 is refused as `invalid`. Use 86400 for callers who never hang up, or 0.001 for those who never wait.
 
@@ -118,24 +140,35 @@ Any `status` but `running` marks a comparison's last result:
 |-|-|
 | `settled` | Every roster is `above` or `below` |
 | `out_of_days` | Some were still too close after `max_days` |
-| `canceled`, `shutdown`, `failed` | You canceled it, the server got SIGTERM, or the work broke, as when memory runs out. It has the results so far |
+| `canceled`, `shutdown`, `failed` | You canceled it, the server is shutting down, or the work broke, as when memory runs out. It has the results so far |
 | `disconnected` | The server is closing your connection, and the error that follows says why. It has the results so far |
 
 ### An error
 
 An error has the `type` `error`, a `code` and a `message`. One with an `id` refuses just that request, and never ends a running comparison. Its code is `invalid`, `id_in_use`, `not_running` or `busy`. One without an `id` closes the connection, and its code is `bad_line`, `idle`, `full` or `shutdown`.
 
+A connection whose first line is an HTTP request, such as `GET / HTTP/1.1`, is closed with no reply, so that a web page can't use the server. After any request, even a `ping`, the same line gets a `bad_line`.
+
 ### Reading slowly
 
-A client that reads at least 1,000 bytes a second is never dropped for its reading. It may miss some progress, but not a last result. Replies arrive in the order that they were sent, so a slow reader gets older progress first, even ahead of a cancel's answer.
+To get every last result, a client has to do three things:
 
-While replies are backed up, further requests wait unread, so a long write may not finish until you read. A client that then reads nothing is dropped within 15 minutes, with a reset, and its comparisons stop. The server waits 13 minutes for a sign of reading, and a very large receive buffer can hide a slow client's reading for longer. Linux may grow one past 5 MB while you read large results quickly. If you then slow down, read at least 200 bytes a second for each MB, or else fix the buffer's size with `SO_RCVBUF`.
+1. **Read at least 1,000 bytes a second.** A client that does is never dropped for its reading, unless its buffer is too large.
+2. **Keep reading while it sends.** While replies are backed up, further requests wait unread, so a long write may not finish until the client reads.
+3. **Keep its receive buffer under about 5 MB.** Linux may grow one past that while a client reads large results quickly. If the client may then slow down, it should fix the buffer's size with `SO_RCVBUF`, or else read at least 200 bytes a second for each MB.
 
-When the server ends a connection as `idle` or for a `bad_line`, a client that goes on reading gets every last result and then the error, whatever it has sent since. Those later requests get no answer, and the connection's end comes right after the error. The server waits for as long as the client keeps taking replies, with the same 13 minutes for a sign of reading. Once the client's system has them all, the client has another 13 minutes to read them, unless the server is full and needs the place. A line that it sends after that may cause a reset. A shutdown cuts all of these waits to about three seconds.
+A slow reader may miss some progress. Replies arrive in the order that they were sent, so it gets older progress first, even ahead of a cancel's answer.
 
-[NOTES.md](NOTES.md) says how calls are modeled.
+When replies are backed up, the server waits 13 minutes for a sign of reading. A client that reads nothing is dropped within 15 minutes, with a reset, and its comparisons stop. A very large buffer can hide a slow client's reading for longer than the server waits, and then that client is dropped too.
 
-## Speed
+When the server ends a connection as `idle` or for a `bad_line`, a client that goes on reading gets every last result, then the error, and right after it the connection's end. Whatever it has sent since gets no answer, and costs it no result. These limits apply:
+
+- The server waits for as long as the client keeps taking replies, with the same 13 minutes for a sign of reading.
+- Once the client's system has them all, the client has another 13 minutes to read them, unless the server is full and needs the place. A line that it sends after that may cause a reset.
+
+A shutdown cuts all of the waits in this section to about three seconds.
+
+## Speed and memory
 
 On a four-core machine, ten close rosters for 9,600 calls a day took about a second. The largest comparison that's allowed took 1.6 s for each simulated day, and 25 MB. Counting by skill and period added under a tenth to either time. On lines that busy, a headcount took up to about a tenth longer than one shift of its size. A roster that has its verdict costs only the time to report it. Each comparison uses one core, and when there are more comparisons than cores they take turns.
 
@@ -165,4 +198,20 @@ The 99% is an approximation, and is for each roster separately, so a wrong verdi
 
 The proofs don't rule out a panic or running out of memory. While simulating, either ends that comparison as `failed`, which is tested for memory. It's only tested that an overloaded server says `busy` or `full`, and keeps the work that it has accepted.
 
-Checked at run time: the other limits on a request, as it's read, and that each result has its own comparison's id.
+A request's other limits are checked as it's read, and each result is checked at run time to have its own comparison's id. The exit codes, the handling of signals and the time limits are only tested.
+
+## Running the checks
+
+The first of these commands proves the claims. The second runs the tests in src/, and then the scripts in test/, which use the built server. Together they take about three minutes.
+
+    stet prove --thorough
+    stet test --thorough --scripts
+
+The scripts in slow/ wait out the real time limits, so those commands leave them out. They take about 20 minutes in all, and need a free port:
+
+    stet build
+    PROGRAM=tmp/main PORT=9001 python3 slow/silence.py
+    PROGRAM=tmp/main PORT=9001 python3 slow/steady_readers.py
+    PROGRAM=tmp/main PORT=9001 python3 slow/stopped_reader.py
+
+A script in test/ can be run the same way. Add `-k WORD` to run only the cases that have that word in their names.
